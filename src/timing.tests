@@ -1,0 +1,66 @@
+fn play(beats: Size) -> Span {
+  Span { beats: Fraction(beats), tempo: 60_000, is_rest: false }
+}
+
+fn rest(beats: Size, tempo: Size = 60, per: Size = 1) -> Span {
+  Span { beats: Fraction(beats, per), tempo: tempo * 1000, is_rest: true }
+}
+
+test "a rest that doesn't touch a barline is no use to it" {
+  expect rests_after([[play(1), rest(2), play(1)], [play(4)]]) == [0, 0]
+}
+
+test "a rest counts on both sides of the barline" {
+  expect rests_after([[play(3), rest(1)], [rest(2), play(2)], [rest(1), play(3)]])
+    == [3000, 1000, 0]
+}
+
+test "each barline in a long rest gets all of it" {
+  expect rests_after([[rest(4)], [rest(4)], [play(4)], [rest(4)]]) == [8000, 8000, 4000, 4000]
+}
+
+test "each beat of a rest is timed at its own tempo" {
+  expect rests_after([[play(2), rest(1, 120), rest(1, 30)], [rest(3, 180), play(1)]]) == [3500, 0]
+}
+
+test "thirds of a second add up to a whole one, and anything less doesn't" {
+  third = rest(1, 60, per: 3)
+  expect rests_after([[play(1), third, third], [third, play(1)]]) == [1000, 0]
+  expect rests_after([[play(1), rest(999_998, 60, per: 999_999)]]) == [999]
+}
+
+// A twelfth of a beat at each of these tempos lasts a whole number of ninths of a millisecond.
+table Pace | tempo: Size | ninths: Int {
+  slow     | 40          | 1125
+  walking  | 90          | 500
+  fast     | 180         | 250
+}
+
+type Twelfths = Int where 1 <= it <= 14
+data Sample { twelfths: Twelfths, pace: Pace, is_rest: Bool }
+data Tick { ninths: Int, is_silent: Bool }
+
+test "agrees with listening outward from each barline, tick by tick" (
+  samples: List<(Sample, List<Sample>)>,
+) {
+  var measures = List<List<Span>>(), ticks = List<Tick>(), barlines = List<Size>()
+  for (first, others) in samples {
+    var spans = List<Span>()
+    for Sample { twelfths, pace, is_rest } in [first] + others.first_items(2) {
+      spans.push(Span { ..rest(twelfths, pace.tempo, per: 12), is_rest })
+      ticks.grow_by(twelfths, Tick { ninths: pace.ninths, is_silent: is_rest })
+    }
+
+    measures.push(spans)
+    barlines.push(ticks.size)
+  }
+
+  expected = barlines.map(barline => {
+    var from = barline, to = barline
+    while from > 0 and ticks[from - 1].is_silent { from -= 1 }
+    while to < ticks.size and ticks[to].is_silent { to += 1 }
+    i128(ticks[from..to].sum(tick => tick.ninths) / 9)
+  })
+
+  expect rests_after(measures) == expected
+}
