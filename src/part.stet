@@ -1,0 +1,75 @@
+// A part as the planner sees it, and the rules for one line, one page and one turn.
+import ./timing { Milliseconds }
+
+// In thousandths of a millimeter.
+pub type Length = Int where 1 <= it < 1_000_000_000
+
+// Limits on spacing are in thousandths of a percent of the music's natural width.
+pub const hundred_percent = 100_000
+pub type Stretch = Int where 0 <= it < 1_000_000_000
+pub type Squeeze = Int where 0 <= it < hundred_percent
+
+pub type Side = left | right
+
+pub table opposite(side: Side) -> Side {
+  :left  => :right
+  :right => :left
+}
+
+// A multi-measure rest is printed as one symbol, so it's one Measure.
+pub data Measure { width: Length, rest_after: Milliseconds }
+
+// Barlines are numbered from 0, before the first measure, to `measures.size`, after the last.
+pub data Part {
+  page_width: Length,
+  page_height: Length,
+  line_height: Length,
+  stretch: Stretch,
+  squeeze: Squeeze,
+  turn_time: Milliseconds,
+  first_side: Side,
+  measures: List<Measure>,
+} where line_height <= page_height and measures.size > 0
+
+pub fn Part.lines_per_page(self) -> Size { @page_height / @line_height }
+
+// The least natural width that can be stretched to fill a line.
+pub fn Part.narrowest_line(self) -> Int {
+  (@page_width * hundred_percent).ceil_div(hundred_percent + @stretch)
+}
+
+// The most natural width that can be squeezed into a line.
+pub fn Part.widest_line(self) -> Int {
+  @page_width * hundred_percent / (hundred_percent - @squeeze)
+}
+
+// A run of measures that may be a line: the barline that it ends at, and its natural width.
+pub data Run { end: Size, width: Int }
+
+// Lists the lines that may begin at a barline, shortest first. The part's last line needn't be
+// full.
+pub fn Part.runs_from(self, start: Size) -> List<Run> {
+  narrowest = @narrowest_line()
+  widest = @widest_line()
+  var runs = List<Run>(), width = 0
+  for index in start..@measures.size {
+    width += @measures[index].width
+    if width > widest { break }
+    end = index + 1
+    if width >= narrowest or end == @measures.size { runs.push(Run { end, width }) }
+  }
+
+  runs
+}
+
+// A short last line keeps its natural width, and every other line fills the page's.
+pub fn Part.printed_width(self, run: Run) -> Int {
+  if run.end == @measures.size { min(run.width, @page_width) } else { @page_width }
+}
+
+// A left-hand page faces the next one, so only a right-hand page ends with a turn.
+pub fn Part.can_end_page(self, side: Side, barline: Size) -> Bool {
+  require 1 <= barline <= @measures.size
+
+  side == :left or @measures[barline - 1].rest_after >= @turn_time
+}

@@ -1,0 +1,26 @@
+import ./samples { sample_part }
+
+test "a line may be stretched or squeezed exactly to its limit, and no further" {
+  part = sample_part([(79, 0), (1, 0), (45, 0), (1, 0), (50, 0)])
+  expect part.runs_from(0) == [Run { end: 2, width: 80_000 }, Run { end: 3, width: 125_000 }]
+}
+
+test "a limit that falls between two widths is rounded inward" {
+  part = Part { ..sample_part([(1, 0)]), stretch: 30_000, squeeze: 10_000 }
+  expect part.narrowest_line() == 76_924 and part.widest_line() == 111_111
+}
+
+test "the last line may be short, and is squeezed but never stretched" {
+  part = sample_part([(100, 0), (10, 0)])
+  expect part.runs_from(1) == [Run { end: 2, width: 10_000 }]
+  expect part.runs_from(0).map(run => part.printed_width(run)) == [100_000, 100_000]
+  expect part.printed_width(Run { end: 2, width: 10_000 }) == 10_000
+}
+
+test "only a right-hand page needs a rest at its end" {
+  part = sample_part([(100, 2), (100, 3), (100, 0)])
+  expect part.can_end_page(:left, 1) and not part.can_end_page(:right, 1)
+  expect part.can_end_page(:right, 2)
+}
+
+expect Part { ..sample_part([(1, 0)]), page_height: 39_999 }.lines_per_page() == 3
