@@ -1,5 +1,5 @@
 // Parts for the tests of several modules.
-import ./part { Measure, Part }
+import ./part { Measure, Part, Side }
 
 // Lines are 100 mm wide and 10 mm high, and take 80 to 125 mm of music. A turn needs 3 seconds.
 // Each measure is its width in millimeters, and the seconds of rest after it.
@@ -17,4 +17,63 @@ pub fn sample_part(measures: [(Int, Int)], lines_per_page: Int = 2) -> Part {
       rest_after: i128(rest * 1000),
     }),
   }
+}
+
+// Generated parts are small enough to try every layout of, and often land exactly on a limit.
+pub table Width | millimeters: Int {
+  narrow        | 25
+  small         | 40
+  medium        | 55
+  wide          | 85
+  full          | 100
+}
+
+pub type RestSeconds = Int where 2 <= it <= 3
+pub type PageLines = Int where 1 <= it <= 3
+
+pub data SmallPart {
+  measures: [(Width, RestSeconds); 8],
+  dropped: Int where 0 <= it <= 7,
+  lines_per_page: PageLines,
+  first_side: Side,
+}
+
+pub fn SmallPart.part(self) -> Part {
+  measures = @measures[@dropped..].map(((width, rest)) => (width.millimeters, Int(rest)))
+  Part { ..sample_part(measures, @lines_per_page), first_side: @first_side }
+}
+
+// What follows is a slow model, written from the rules in README.md. A candidate layout says what
+// comes after each of the part's first measures.
+pub type After = same_line | new_line | new_page
+
+pub fn all_candidates(size: Int) -> List<List<After>> {
+  if size == 0 { return [[]] }
+  all_candidates(size - 1).flat_map(shorter => After.all.map(after => shorter + [after]))
+}
+
+// Returns the unevenness so far, or none if a rule is broken. The part's last measure ends its line
+// and its page, whatever the candidate says.
+pub fn judge(part: Part, candidate: [After]) -> Int? {
+  var total = 0, width = 0, lines = 0, page = if part.first_side == :right { 1 } else { 2 }
+  for index, after in candidate {
+    is_last = index == part.measures.size - 1
+    width += part.measures[index].width
+    if after == :same_line and not is_last { continue }
+
+    gap = if is_last and width < part.page_width { 0 } else { part.page_width - width }
+    if gap * 100_000 > width * part.stretch or -gap * 100_000 > width * part.squeeze { return none }
+    total += gap * gap
+    width = 0
+    lines += 1
+    if lines * part.line_height > part.page_height { return none }
+    if after == :new_line or is_last { continue }
+
+    if page % 2 == 1 and part.measures[index].rest_after < part.turn_time { return none }
+    total += ((part.page_height / part.line_height - lines) * part.line_height).pow(2)
+    lines = 0
+    page += 1
+  }
+
+  total
 }
