@@ -1,0 +1,104 @@
+// Reads the words and numbers on one line of a part file. A range is checked here, once.
+import ./fraction { Fraction }
+
+pub data Mistake { message: Text }
+
+// Every number in a file is under a million and has at most three decimal places.
+pub type Thousandths = Int where 0 <= it < 1_000_000_000
+type Positive = Int where 1 <= it < 1_000_000_000
+type Whole = Int where 0 <= it < 1_000_000
+type Number = Decimal(3)
+
+const number_rule = "below 1000000, with at most 3 decimal places"
+
+pub type Words { words: List<Str>, taken: Size = 0 }
+
+pub fn Words.new(line: Str) -> Words {
+  (before_comment, _) = line.cut('#')
+  Words { words: before_comment.words().list() }
+}
+
+pub fn Words.next(edit self) -> Text? {
+  word = try @words.get(@taken)
+  @taken += 1
+  word
+}
+
+pub fn expected(wanted: Str, found: Str?) -> Mistake {
+  shown = if found is some(word) { "\"{word}\"" } else { "the end of the line" }
+  Mistake { message: "expected {wanted}, but found {shown}" }
+}
+
+// Reads the next word with `parse`, which returns none if it isn't what's wanted.
+pub fn Words.read<T: Owned>(edit self, wanted: Str, parse: fn(Str) -> T?) -> T {
+  word = @next() else fail expected(wanted, none)
+  parse(word) else fail expected(wanted, word)
+}
+
+pub fn Words.keyword(edit self, keyword: Str) {
+  word = @next()
+  if word != keyword { fail expected("\"{keyword}\"", word) }
+}
+
+pub fn Words.finish(edit self) {
+  if @next() is some(word) { fail expected("the end of the line", word) }
+}
+
+pub fn Words.number(edit self, what: Str) -> Thousandths {
+  @read("{what} (0 or more, {number_rule})", word => parse_thousandths(word))
+}
+
+pub fn Words.positive(edit self, what: Str) -> Positive {
+  @read("{what} (above 0, {number_rule})", word => Positive.of(try parse_thousandths(word)))
+}
+
+pub fn Words.percentage(edit self) -> Thousandths {
+  @read(
+    "a percentage such as 12.5% (0 or more, {number_rule})",
+    word => parse_thousandths(try word.strip_suffix("%")),
+  )
+}
+
+pub fn Words.whole(edit self, what: Str, least: Whole) -> Whole {
+  @read("{what} (a whole number from {least} to 999999)", word => parse_whole(word, least))
+}
+
+pub fn Words.beats(edit self) -> Fraction {
+  @read("a number of beats such as 2, 1.5 or 2/3", word => parse_beats(word))
+}
+
+fn parse_thousandths(word: Str) -> Thousandths? { Thousandths.of((try Number.read(word)).units) }
+
+fn parse_whole(word: Str, least: Whole) -> Whole? {
+  number = try Whole.of(try word.parse_digits(10))
+  if number >= least { number } else { none }
+}
+
+fn parse_beats(word: Str) -> Fraction? {
+  if word.cut('/') is (above, some(below)) {
+    return Fraction(try parse_whole(above, 1), try parse_whole(below, 1))
+  }
+
+  Fraction(try Positive.of(try parse_thousandths(word)), 1000)
+}
+
+expect parse_thousandths("999999.999") == 999_999_999
+
+test "a number that's out of range or too precise is refused" {
+  expect parse_thousandths(each("1000000", "-1", "0.0001", "1,5", "3mm", "nan", "")) is none
+}
+
+test "beats are a decimal or a fraction, and never nothing" {
+  expect parse_beats(each("1.5", "3/2", "6/4"))?.text() == "3/2"
+  expect parse_beats(each("0", "0/3", "1/0", "-1", "1/2/3", "1.5/2", "/", "1/1000000")) is none
+}
+
+test "words end at a comment" {
+  var words = Words("\tturn  2.5# seconds")
+  words.keyword("turn")
+  expect words.number("seconds") == 2500
+  words.finish()
+  expect words.keyword("x") fails Mistake {
+    message: "expected \"x\", but found the end of the line",
+  }
+}
