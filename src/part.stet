@@ -17,7 +17,10 @@ pub table opposite(side: Side) -> Side {
 }
 
 // A multi-measure rest is printed as one symbol, so it's one Measure.
-pub data Measure { width: Length, rest_after: Milliseconds }
+pub data Measure { width: Length, rest_after: Milliseconds, label: Label }
+
+// How a person finds a measure: by the numbers that it covers, or by its line in the file.
+pub data Label { first: Int, last: Int, file_line: Int }
 
 // Barlines are numbered from 0, before the first measure, to `measures.size`, after the last.
 pub data Part {

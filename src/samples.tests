@@ -1,5 +1,5 @@
 // Parts for the tests of several modules.
-import ./part { Measure, Part, Side }
+import ./part { Label, Measure, Part, Side }
 
 // Lines are 100 mm wide and 10 mm high, and take 80 to 125 mm of music. A turn needs 3 seconds.
 // Each measure is its width in millimeters, and the seconds of rest after it.
@@ -12,9 +12,10 @@ pub fn sample_part(measures: [(Int, Int)], lines_per_page: Int = 2) -> Part {
     squeeze: 20_000,
     turn_time: 3000,
     first_side: :right,
-    measures: measures.map(((width, rest)) => Measure {
-      width: width * 1000,
-      rest_after: i128(rest * 1000),
+    measures: List.filled_by(measures.size, index => Measure {
+      width: measures[index].0 * 1000,
+      rest_after: i128(measures[index].1 * 1000),
+      label: Label { first: index + 1, last: index + 1, file_line: index + 11 },
     }),
   }
 }

@@ -1,0 +1,152 @@
+// Reads a part file. README.md describes the format.
+import ./fraction { Fraction }
+import ./part { Label, Length, Measure, Part, Side, Squeeze, Stretch }
+import ./timing { Span, Tempo }
+import ./words { Mistake, Words, expected }
+
+// A mistake has no line if it's in the file as a whole.
+pub data BadFile { line: Int?, message: Text }
+
+// What the file has said so far.
+data Draft {
+  page: (Length, Length)? = none,
+  line_height: Length? = none,
+  stretch: Stretch? = none,
+  squeeze: Squeeze? = none,
+  turn_time: Int? = none,
+  first_side: Side? = none,
+  beats: Fraction? = none,
+  tempo: Tempo? = none,
+  next_number: Int = 1,
+  measures: List<WrittenMeasure> = [],
+}
+
+data WrittenMeasure { width: Length, spans: List<Span>, label: Label }
+
+pub fn read_part(text: Str) -> Part {
+  var draft = Draft {}
+  for index, line in text.lines() {
+    draft.read_line(line, index + 1) catch mistake {
+      fail BadFile { line: index + 1, message: mistake.message }
+    }
+  }
+
+  draft.finish() catch mistake { fail BadFile { line: none, message: mistake.message } }
+}
+
+fn Draft.read_line(edit self, line: Str, file_line: Int) {
+  var words = Words(line)
+  keyword = words.next() else return
+  match keyword {
+    "page" => set_once(edit @page, keyword, read_page_size(edit words))
+    "line-height" => set_once(edit @line_height, keyword, words.positive("a height in millimeters"))
+    "stretch" => set_once(edit @stretch, keyword, words.percentage())
+    "squeeze" => set_once(edit @squeeze, keyword, read_squeeze(edit words))
+    "turn" => set_once(edit @turn_time, keyword, words.number("a time in seconds"))
+    "first-page" => set_once(edit @first_side, keyword, read_side(edit words))
+    "beats" => @beats = words.beats()
+    "tempo" => @tempo = read_tempo(edit words)
+    "number" => @next_number = words.whole("the next measure's number", least: 0)
+    "measure" => @read_measure(edit words, file_line)
+    "multirest" => @read_multirest(edit words, file_line)
+    else => fail expected(
+      "page, line-height, stretch, squeeze, turn, first-page, beats, tempo, number, measure or "
+        + "multirest",
+      keyword,
+    )
+  }
+
+  words.finish()
+}
+
+fn set_once<T>(edit setting: T?, keyword: Str, take value: T) {
+  if setting is not none { fail Mistake { message: "\"{keyword}\" is given twice" } }
+  setting = some(value)
+}
+
+fn read_page_size(edit words: Words) -> (Length, Length) {
+  width = words.positive("the page's width in millimeters")
+  words.keyword("x")
+  (width, words.positive("the page's height in millimeters"))
+}
+
+fn read_squeeze(edit words: Words) -> Squeeze {
+  Squeeze.of(words.percentage()) else fail Mistake { message: "squeeze has to be below 100%" }
+}
+
+fn read_side(edit words: Words) -> Side {
+  words.read("left or right", word => Side.from_name(word))
+}
+
+fn read_tempo(edit words: Words) -> Tempo { words.positive("a tempo in beats per minute") }
+
+fn Draft.read_measure(edit self, edit words: Words, file_line: Int) {
+  width = words.positive("a width in millimeters")
+  var spans = List<Span>(), total = Fraction(0)
+  while words.next() is some(word) {
+    match word {
+      "tempo" => @tempo = read_tempo(edit words)
+      "play" | "rest" => {
+        beats = words.beats()
+        total = total.plus(beats)
+        spans.push(Span { beats, tempo: @tempo_in_force(), is_rest: word == "rest" })
+      }
+      else => fail expected("play, rest or tempo", word)
+    }
+  }
+
+  // A slip here could make a rest look longer than it is.
+  beats = @beats_in_force()
+  if not total.equals(beats) {
+    fail Mistake {
+      message: "the measure's beats add up to {total.text()}, but \"beats\" is {beats.text()}",
+    }
+  }
+
+  @add_measure(width, spans, 1, file_line)
+}
+
+fn Draft.read_multirest(edit self, edit words: Words, file_line: Int) {
+  width = words.positive("a width in millimeters")
+  words.keyword("measures")
+  count = words.whole("how many measures the rest lasts", least: 1)
+  beats = @beats_in_force().times(Fraction(count))
+  @add_measure(width, [Span { beats, tempo: @tempo_in_force(), is_rest: true }], count, file_line)
+}
+
+fn Draft.add_measure(edit self, width: Length, take spans: List<Span>, count: Int, file_line: Int) {
+  label = Label { first: @next_number, last: @next_number + count - 1, file_line }
+  @measures.push(WrittenMeasure { width, spans, label })
+  @next_number += count
+}
+
+fn Draft.beats_in_force(self) -> Fraction {
+  @beats else fail Mistake { message: "\"beats\" has to come before the first measure" }
+}
+
+fn Draft.tempo_in_force(self) -> Tempo {
+  @tempo else fail Mistake { message: "\"tempo\" has to come before the first beat" }
+}
+
+fn Draft.finish(self) -> Part {
+  (page_width, page_height) = @page else fail missing("page 180 x 250")
+  line_height = @line_height else fail missing("line-height 25")
+  stretch = @stretch else fail missing("stretch 30%")
+  squeeze = @squeeze else fail missing("squeeze 10%")
+  turn_time = @turn_time else fail missing("turn 3")
+  if line_height > page_height { fail Mistake { message: "a line is taller than the page" } }
+  if @measures.is_empty() { fail missing("measure 30 play 4") }
+
+  rests = timing.rests_after(@measures.map(measure => measure.spans))
+  var measures = List<Measure>()
+  for index, written in @measures {
+    measures.push(Measure { width: written.width, rest_after: rests[index], label: written.label })
+  }
+
+  first_side = @first_side else :right
+  Part { page_width, page_height, line_height, stretch, squeeze, turn_time, first_side, measures }
+}
+
+fn missing(example: Str) -> Mistake {
+  Mistake { message: "the file needs a line such as \"{example}\"" }
+}

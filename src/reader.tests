@@ -1,0 +1,93 @@
+const settings = "page 180 x 250.5\nline-height 25\nstretch 30%\nsqueeze 7.5%\nturn 2.5\n"
+
+// The music begins on line 8.
+fn with_music(music: Str) -> Text { "{settings}beats 4\ntempo 60\n{music}" }
+
+fn rests(music: Str) -> List<i128> {
+  read_part(with_music(music)).measures.map(measure => measure.rest_after)
+}
+
+fn complaint(text: Str) -> Text {
+  _ = read_part(text) catch bad {
+    return if bad.line is some(line) { "{line}: {bad.message}" } else { bad.message }
+  }
+
+  "accepted"
+}
+
+test "reads the settings and a measure" {
+  expect read_part(with_music("measure 32.25 play 3 rest 1")) == Part {
+    page_width: 180_000,
+    page_height: 250_500,
+    line_height: 25_000,
+    stretch: 30_000,
+    squeeze: 7500,
+    turn_time: 2500,
+    first_side: :right,
+    measures: [
+      Measure { width: 32_250, rest_after: 1000, label: Label { first: 1, last: 1, file_line: 8 } },
+    ],
+  }
+
+  expect read_part(with_music("measure 1 play 4\nfirst-page left")).first_side == :left
+}
+
+test "comments, blank lines and a Windows editor's marks are ignored" {
+  text = with_music("\n  # Horn in F\nmeasure 30 play 4 # solo\n")
+  expect read_part("\u{feff}" + text.replace("\n", "\r\n")) == read_part(text)
+}
+
+test "a tempo holds from where it's written until the next one" {
+  expect rests("measure 9 play 2 rest 1 tempo 120 rest 1\nmeasure 9 rest 1 play 3") == [2000, 0]
+  expect rests("measure 9 play 3 rest 1\ntempo 30\nmeasure 9 rest 1 play 3") == [3000, 0]
+  expect rests("measure 9 play 3 rest 1 tempo 30\nmeasure 9 rest 1 play 3") == [3000, 0]
+}
+
+test "a multi-measure rest lasts all of its measures, in the meter and tempo in force" {
+  expect rests("measure 9 play 4\nbeats 3\ntempo 90\nmultirest 20 measures 8") == [16_000, 16_000]
+}
+
+test "the longest rest that one line can give is timed exactly" {
+  expect rests("beats 999999\ntempo 0.001\nmultirest 9 measures 999999\n".repeat(200)).last()
+    == i128(999_999) * 999_999 * 60_000_000 * 200
+}
+
+test "measures are numbered through a pickup and a multi-measure rest" {
+  music = "number 0\nmeasure 9 play 4\nmultirest 9 measures 8\nmeasure 9 play 4"
+  labels = read_part(with_music(music)).measures.map(measure => measure.label)
+  expect labels.map(label => (label.first, label.last)) == [(0, 0), (1, 8), (9, 9)]
+}
+
+test "a mistake is reported with its line" {
+  (music, message) = each(
+    ("measure 9 play 2 rest 20", `the measure's beats add up to 22, but "beats" is 4`),
+    ("measure 9 play 3 rest 2/3", `the measure's beats add up to 11/3, but "beats" is 4`),
+    ("measure 9", `the measure's beats add up to 0, but "beats" is 4`),
+    ("measure 9 sing 4", `expected play, rest or tempo, but found "sing"`),
+    ("measure 9 play", "expected a number of beats"),
+    ("measure 0 play 4", "expected a width in millimeters (above 0"),
+    ("multirest 9 measures 0", "expected how many measures the rest lasts"),
+    ("multirest 9 8", `expected "measures", but found "8"`),
+    ("tempo 0", "expected a tempo"),
+    ("tempo 60 70", `expected the end of the line, but found "70"`),
+    ("turn 1", `"turn" is given twice`),
+    ("squeeze 100%", "squeeze has to be below 100%"),
+    ("stretch 30", "expected a percentage"),
+    ("first-page up", "expected left or right"),
+    ("bar 9 play 4", "expected page, line-height"),
+  )
+
+  expect complaint(with_music(music)).starts_with("8: {message}")
+}
+
+test "nothing that matters has a default" {
+  text = with_music("measure 9 play 4")
+  keyword = each("page", "line-height", "stretch", "squeeze", "turn", "measure")
+  expect complaint(text.replace(keyword, "#"))
+    .starts_with("the file needs a line such as \"{keyword} ")
+  expect complaint(text.replace("beats", "#")) == `8: "beats" has to come before the first measure`
+  expect complaint(text.replace("tempo", "#")) == `8: "tempo" has to come before the first beat`
+}
+
+expect complaint(with_music("measure 9 play 4").replace("250.5", "24.999"))
+  == "a line is taller than the page"
