@@ -70,9 +70,13 @@ pub fn Part.printed_width(self, run: Run) -> Int {
   if run.end == @measures.size { min(run.width, @page_width) } else { @page_width }
 }
 
-// A left-hand page faces the next one, so only a right-hand page ends with a turn.
-pub fn Part.can_end_page(self, side: Side, barline: Size) -> Bool {
+pub fn Part.rest_at(self, barline: Size) -> Milliseconds {
   require 1 <= barline <= @measures.size
 
-  side == :left or @measures[barline - 1].rest_after >= @turn_time
+  @measures[barline - 1].rest_after
+}
+
+// A left-hand page faces the next one, so only a right-hand page ends with a turn.
+pub fn Part.can_end_page(self, side: Side, barline: Size) -> Bool {
+  side == :left or @rest_at(barline) >= @turn_time
 }

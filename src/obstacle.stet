@@ -1,0 +1,115 @@
+// Finds the passage that's in the way, in a part that has no layout.
+import ./part { Part, Side, opposite }
+
+pub type Obstacle =
+  | too_wide(index: Size)  // This measure can't be squeezed onto a line.
+  | no_line(NoLine)
+  | no_turn(NoTurn)
+
+// Lines can get as far as barline `start`, and no further. The measures from there to `end` are too
+// much for a line, and without the last of them they're too little.
+pub data NoLine { start: Size, end: Size, short_width: Int, long_width: Int }
+
+// The part can be broken into lines, but not into pages. Each field is a barline.
+pub data NoTurn {
+  last_turn: Size,     // the latest turn that can be reached, or 0 if there's none
+  reach: Size,         // the furthest that the pages get without another
+  longest_rest: Size,  // the best place between those where a right-hand page can end
+  stranded: Size?,     // a rest between those that's long enough, but where no such page can end
+}
+
+// Returns none if the part has a layout.
+pub fn find(part: Part) -> Obstacle? {
+  widest = part.widest_line()
+  if part.measures.find_where(measure => measure.width > widest) is some(index) {
+    return :too_wide(index)
+  }
+
+  can_finish = where_lines_can_finish(part)
+  if not can_finish[0] { return :no_line(find_no_line(part)) }
+  :no_turn(try find_no_turn(part, can_finish))
+}
+
+// Says for each barline whether the music after it can be broken into lines, ignoring pages.
+fn where_lines_can_finish(part: Part) -> List<Bool> {
+  var can_finish = List.filled(part.measures.size + 1, true)
+  for barline in reverse 0..part.measures.size {
+    can_finish[barline] = part.runs_from(barline).any(run => can_finish[run.end])
+  }
+
+  can_finish
+}
+
+fn find_no_line(part: Part) -> NoLine {
+  var is_reached = List.filled(part.measures.size + 1, false), start = 0
+  is_reached[0] = true
+  for barline in 0..part.measures.size {
+    if not is_reached[barline] { continue }
+    start = barline
+    for run in part.runs_from(barline) { is_reached[run.end] = true }
+  }
+
+  // The last line may be short, so the music that's left must be too much for one.
+  var end = start, short_width = 0
+  while short_width + part.measures[end].width <= part.widest_line() {
+    short_width += part.measures[end].width
+    end += 1
+  }
+
+  NoLine { start, end: end + 1, short_width, long_width: short_width + part.measures[end].width }
+}
+
+// The highest row on each side of a spread that a line can begin in, at one barline. Pages may be
+// short, so whatever can follow from a lower row can follow from that one.
+data HighestRows { left: Size? = none, right: Size? = none }
+
+fn HighestRows.on(self, side: Side) -> Size? {
+  if side == :left { @left } else { @right }
+}
+
+fn HighestRows.include(edit self, side: Side, row: Size) {
+  edit highest = if side == :left { @left } else { @right }
+  highest = min(highest else row, row)
+}
+
+// Lays pages out from the start in every possible way. It skips the barlines that lines can't
+// finish from, since a turn at one of those would only hide the passage that needs a rest.
+fn find_no_turn(part: Part, can_finish: [Bool]) -> NoTurn? {
+  size = part.measures.size
+  var rows = List.filled(size, HighestRows {}), ends_right_page = List.filled(size, false)
+  rows[0].include(part.first_side, 0)
+  for barline in 0..size {
+    for run in part.runs_from(barline).filter(run => can_finish[run.end]) {
+      for side in Side.all {
+        row = rows[barline].on(side) else continue
+        if run.end == size { return none }
+        if side == :right { ends_right_page[run.end] = true }
+        if row + 1 < part.lines_per_page() { rows[run.end].include(side, row + 1) }
+        if part.can_end_page(side, run.end) { rows[run.end].include(opposite(side), 0) }
+      }
+    }
+  }
+
+  var last_turn = 0, blocked = List<Size>()
+  for barline in 1..size {
+    if not ends_right_page[barline] { continue }
+    if part.can_end_page(:right, barline) {
+      last_turn = barline
+      blocked.clear()
+    } else {
+      blocked.push(barline)
+    }
+  }
+
+  reach = blocked.last() else panic("pages that can't finish must stop at a turn")
+  var longest_rest = reach, stranded: Size? = none
+  for barline in reverse blocked {
+    if part.rest_at(barline) > part.rest_at(longest_rest) { longest_rest = barline }
+  }
+
+  for barline in last_turn + 1..reach {
+    if part.can_end_page(:right, barline) { stranded = barline }
+  }
+
+  NoTurn { last_turn, reach, longest_rest, stranded }
+}
