@@ -1,8 +1,8 @@
 // The command: reads a part file, plans its pages, and prints the plan.
 import cli
 import io
-import system
 import ./layout
+import ./obstacle
 import ./reader
 import ./report
 
@@ -24,7 +24,8 @@ table Failure | exit_code: u8 {
 
 // Prints the message on standard error, with any control characters escaped.
 fn give_up(failure: Failure, message: Str) -> u8 {
-  io.report(failure.exit_code, "{system.unquoted_line("{program}: {message}")}")
+  io.print_error("{program}: {message}")
+  failure.exit_code
 }
 
 fn main() -> u8 {
@@ -39,7 +40,11 @@ fn main() -> u8 {
     return give_up(:bad_input, "{at_line}{bad.message}")
   }
 
-  found = layout.most_even(part) else return give_up(:no_layout, "no layout exists")
+  found = layout.most_even(part) else {
+    cause = obstacle.find(part) else panic("a part with no layout has an obstacle")
+    return give_up(:no_layout, report.describe_obstacle(part, cause))
+  }
+
   io.with_stdout(add => add(report.describe_layout(part, found))) catch e {
     return give_up(:output_lost, "the output is incomplete: {e}")
   }

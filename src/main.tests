@@ -17,7 +17,7 @@ const short_part = """
   multirest 30 measures 3
   measure 40 play 3 rest 1/3 play 2/3
   measure 100 play 4
-  measure 40 play 4
+  measure 90 play 4
   """
 
 fn with_tool(scene: fn()) {
@@ -49,10 +49,47 @@ test "prints the plan for a file, or for standard input" with scenarios {
   })
 }
 
+fn expect_no_layout(input: Str, reason: Str) {
+  expect run_command("-", input: input)
+    == CommandResult { exit_code: 1, stderr: "pageturn: no layout exists: {reason}\n" }
+}
+
 test "a rest that's a hair too short leaves no layout" with scenarios {
+  reason = """
+    there's nowhere to turn in measures 1-4 (lines 8-11 of the file)
+      No turn can be reached from the start, and the pages are full after measure 3.
+      A turn needs 3 s. Where a right-hand page can end, the longest rest is 2.999 s, after measure 2.
+    """
+
+  with_tool(() => expect_no_layout(short_part.replace("tempo 40", "tempo 40.001"), reason))
+}
+
+test "a rest in the middle of a line is no place to turn" with scenarios {
+  reason = """
+    there's nowhere to turn in measures 3-11 (lines 10-16 of the file)
+      The latest turn that can be reached is after measure 2, and the pages are full after measure 10.
+      A turn needs 3 s, and there's no rest where a right-hand page can end.
+      The rest after measure 7 is long enough, but no right-hand page can end there.
+    """
+
+  with_tool(() => expect_no_layout(short_part + "\nmeasure 100 play 4", reason))
+}
+
+test "measures that make no line are pointed out" with scenarios {
+  too_wide = """
+    there's no room on a line for measures 5-7 (line 12 of the file)
+      Its width is 125.001 mm. A line takes 80 mm to 125 mm of music.
+    """
+  no_line = """
+    the lines can't get through measures 4-7 (lines 11-12 of the file)
+      A line takes 80 mm to 125 mm of music.
+      Too little: measure 4, at 40 mm.
+      Too much: measures 4-7, at 130 mm.
+    """
+
   with_tool(() => {
-    expect run_command("-", input: short_part.replace("tempo 40", "tempo 40.001"))
-      == CommandResult { exit_code: 1, stderr: "pageturn: no layout exists\n" }
+    expect_no_layout(short_part.replace("multirest 30", "multirest 125.001"), too_wide)
+    expect_no_layout(short_part.replace("multirest 30", "multirest 90"), no_line)
   })
 }
 
@@ -67,7 +104,7 @@ test "input that can't be used ends with 2" with scenarios {
       stderr: "pageturn: the file needs a line such as \"page 180 x 250\"\n",
     }
 
-    expect not run_command("-", input: "\u{1b}[2J").stderr.has('\u{1b}')
+    expect not run_command("-", input: "\u{1b}[31m").stderr.has('\u{1b}')
     expect run_command("").exit_code == 2
   })
 }
@@ -87,7 +124,7 @@ test "damaged input doesn't crash or hang the program" (position: u16, new_byte:
   if new_byte is some(byte) { input[index] = byte } else { input.truncate(index) }
   _ = tasks.isolated(limits: tasks.Limits { cpu: :total(1s), memory: 1 << 28 }, () => {
     part = reader.read_part(input.utf8_lossy()) catch _ { return "" }
-    found = layout.most_even(part) else return ""
-    report.describe_layout(part, found)
+    if obstacle.find(part) is some(cause) { return report.describe_obstacle(part, cause) }
+    report.describe_layout(part, layout.most_even(part) else panic("nothing is in the way"))
   })
 }

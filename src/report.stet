@@ -1,6 +1,7 @@
 // Puts the planner's answers into words.
 import unicode
 import ./layout { Layout, Line }
+import ./obstacle { NoLine, NoTurn, Obstacle }
 import ./part { Part }
 
 pub fn describe_layout(part: Part, layout: Layout) -> Text {
@@ -17,8 +18,8 @@ pub fn describe_layout(part: Part, layout: Layout) -> Text {
     rows.clear()
     if line.place.side == :right and next is not none {
       turns += 1
-      last = part.measures[line.run.end - 1]
-      text.add("  TURN after measure {last.label.last}, in a rest of {seconds(last.rest_after)}\n")
+      rest = seconds(part.rest_at(line.run.end))
+      text.add("  TURN {name_barline(part, line.run.end)}, in a rest of {rest}\n")
     }
 
     text.add("\n")
@@ -26,6 +27,79 @@ pub fn describe_layout(part: Part, layout: Layout) -> Text {
 
   counts = "{pages.with_noun("page", "pages")}, {turns.with_noun("turn", "turns")}"
   "{text}{counts}, unevenness {decimal(layout.unevenness, places: 6)}\n"
+}
+
+// The first line names the passage, and the others say why it's in the way.
+pub fn describe_obstacle(part: Part, found: Obstacle) -> Text {
+  lines = match found {
+    :too_wide(index) => explain_too_wide(part, index)
+    :no_line(passage) => explain_no_line(part, passage)
+    :no_turn(passage) => explain_no_turn(part, passage)
+  }
+
+  "no layout exists: {lines.join("\n  ")}"
+}
+
+fn explain_too_wide(part: Part, index: Size) -> List<Text> {
+  [
+    "there's no room on a line for {locate(part, index, index + 1)}",
+    "Its width is {millimeters(part.measures[index].width)}. {line_limits(part)}",
+  ]
+}
+
+fn explain_no_line(part: Part, passage: NoLine) -> List<Text> {
+  NoLine { start, end, short_width, long_width } = passage
+  [
+    "the lines can't get through {locate(part, start, end)}",
+    line_limits(part),
+    "Too little: {name_measures(part, start, end - 1)}, at {millimeters(short_width)}.",
+    "Too much: {name_measures(part, start, end)}, at {millimeters(long_width)}.",
+  ]
+}
+
+fn explain_no_turn(part: Part, passage: NoTurn) -> List<Text> {
+  NoTurn { last_turn, reach, longest_rest, stranded } = passage
+  overflow = "the pages are full {name_barline(part, reach)}"
+  needed = "A turn needs {seconds(part.turn_time)}"
+  longest = part.rest_at(longest_rest)
+  var lines: List<Text> = [
+    "there's nowhere to turn in {locate(part, last_turn, reach + 1)}",
+    if last_turn == 0 {
+      "No turn can be reached from the start, and {overflow}."
+    } else {
+      "The latest turn that can be reached is {name_barline(part, last_turn)}, and {overflow}."
+    },
+    if longest == 0 {
+      "{needed}, and there's no rest where a right-hand page can end."
+    } else {
+      "{needed}. Where a right-hand page can end, the longest rest is {seconds(longest)}, "
+        + "{name_barline(part, longest_rest)}."
+    },
+  ]
+
+  if stranded is some(barline) {
+    lines.push(
+      "The rest {name_barline(part, barline)} is long enough, but no right-hand page can end there."
+    )
+  }
+
+  lines
+}
+
+fn line_limits(part: Part) -> Text {
+  "A line takes {millimeters(part.narrowest_line())} to {millimeters(part.widest_line())} of music."
+}
+
+// Names a passage, and where it is in the file.
+fn locate(part: Part, start: Size, end: Size) -> Text {
+  first = part.measures[start].label.file_line
+  last = part.measures[end - 1].label.file_line
+  in_file = if first == last { "line {first}" } else { "lines {first}-{last}" }
+  "{name_measures(part, start, end)} ({in_file} of the file)"
+}
+
+fn name_barline(part: Part, barline: Size) -> Text {
+  "after measure {part.measures[barline - 1].label.last}"
 }
 
 // Names the measures between two barlines.
@@ -45,6 +119,8 @@ fn spacing(part: Part, line: Line) -> Text {
 }
 
 fn seconds(milliseconds: i128) -> Text { "{decimal(milliseconds, places: 3)} s" }
+
+fn millimeters(length: Int) -> Text { "{decimal(length, places: 3)} mm" }
 
 // Writes units / 10^places exactly, with no trailing zeros.
 fn decimal(units: i128, places: Int) -> Text {

@@ -1,4 +1,5 @@
 // Reads the words and numbers on one line of a part file. A range is checked here, once.
+import printf
 import ./fraction { Fraction }
 
 pub data Mistake { message: Text }
@@ -25,7 +26,7 @@ pub fn Words.next(edit self) -> Text? {
 }
 
 pub fn expected(wanted: Str, found: Str?) -> Mistake {
-  shown = if found is some(word) { "\"{word}\"" } else { "the end of the line" }
+  shown = found.map(word => "\"{printf.replace_control_chars(word)}\"") else "the end of the line"
   Mistake { message: "expected {wanted}, but found {shown}" }
 }
 
