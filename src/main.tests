@@ -49,6 +49,16 @@ test "prints the plan for a file, or for standard input" with scenarios {
   })
 }
 
+const horn_example: [u8] = embed "../examples/horn.part"
+
+test "the README's example turns where the orchestra slows down" with scenarios {
+  with_tool(() => {
+    plan = run_command("-", input: horn_example.utf8_lossy()).stdout
+    expect plan.contains("  TURN after measure 12, in a rest of 4 s\n")
+    expect plan.ends_with("3 pages, 1 turn, unevenness 416\n")
+  })
+}
+
 fn expect_no_layout(input: Str, reason: Str) {
   expect run_command("-", input: input)
     == CommandResult { exit_code: 1, stderr: "pageturn: no layout exists: {reason}\n" }

@@ -1,0 +1,28 @@
+#!/bin/sh
+# Plans a part far longer than any real one, and then one whose last passage has no rest.
+set -eu
+
+awk 'BEGIN {
+  print "page 180 x 260\nline-height 21\nstretch 40%\nsqueeze 15%\nturn 3\nbeats 4"
+  for (i = 0; i < 100000; i++) {
+    print "measure", 18 + i * 7919 % 28, "tempo", 60 + i % 97, (i % 40 > 35 ? "rest 4" : "play 4")
+  }
+}' > part
+"$PROGRAM" part > plan
+
+# The lines follow on from each other to the last measure, and no turn is hurried.
+awk '
+  $1 == "measures" || $1 == "measure" {
+    count = split($2, ends, "-")
+    if (ends[1] != last + 1) bad = 1
+    last = ends[count]
+  }
+  $1 == "TURN" { turns++; if ($9 < 3) bad = 1 }
+  END { exit bad || last != 100000 || turns < 500 }
+' plan
+
+awk 'BEGIN { for (i = 0; i < 400; i++) print "measure 30 play 4" }' >> part
+code=0
+"$PROGRAM" part 2> err || code=$?
+[ "$code" = 1 ]
+grep -q "nowhere to turn in measures 100001-" err
