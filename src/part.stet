@@ -1,4 +1,5 @@
 // A part as the planner sees it, and the rules for one line, one page and one turn.
+import ./rules { can_squeeze, can_stretch, is_line, natural_width }
 import ./timing { Milliseconds }
 
 // In thousandths of a millimeter.
@@ -38,11 +39,15 @@ pub fn Part.lines_per_page(self) -> Size { @page_height / @line_height }
 
 // The least natural width that can be stretched to fill a line.
 pub fn Part.narrowest_line(self) -> Int {
+  claim every width: Int { can_stretch(self, width) == (width >= result) }
+
   (@page_width * hundred_percent).ceil_div(hundred_percent + @stretch)
 }
 
 // The most natural width that can be squeezed into a line.
 pub fn Part.widest_line(self) -> Int {
+  claim every width: Int { can_squeeze(self, width) == (width <= result) }
+
   @page_width * hundred_percent / (hundred_percent - @squeeze)
 }
 
@@ -52,10 +57,21 @@ pub data Run { end: Size, width: Int }
 // Lists the lines that may begin at a barline, shortest first. The part's last line needn't be
 // full.
 pub fn Part.runs_from(self, start: Size) -> List<Run> {
+  claim every run in result { is_line(self, start, run) }
+  claim every run: Run {
+    if is_line(self, start, run) { result.has(run) }
+  }
+
   narrowest = @narrowest_line()
   widest = @widest_line()
   var runs = List<Run>(), width = 0
   for index in start..@measures.size {
+    invariant width == natural_width(self, start, index)
+    invariant every run in runs { is_line(self, start, run) }
+    invariant every run: Run {
+      if is_line(self, start, run) and run.end <= index { runs.has(run) }
+    }
+
     width += @measures[index].width
     if width > widest { break }
     end = index + 1

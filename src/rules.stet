@@ -1,0 +1,82 @@
+// What a legal layout is and how uneven it is, for the claims. None of this runs, and it shares no
+// arithmetic with the code that it judges.
+import ./layout { Line, Place }
+import ./part { Part, Run }
+
+pub spec fn natural_width(part: Part, start: Int, end: Int) -> Int {
+  if 0 <= start <= end <= part.measures.size {
+    part.measures[start..end].sum(measure => measure.width)
+  } else {
+    0
+  }
+}
+
+// The limits are in thousandths of a percent.
+pub spec fn can_squeeze(part: Part, width: Int) -> Bool {
+  width * (100_000 - part.squeeze) <= part.page_width * 100_000
+}
+
+pub spec fn can_stretch(part: Part, width: Int) -> Bool {
+  width * (100_000 + part.stretch) >= part.page_width * 100_000
+}
+
+// The run holds whole measures, and fills a line within the limits. The last line may be short.
+pub spec fn is_line(part: Part, start: Int, run: Run) -> Bool {
+  start < run.end <= part.measures.size
+    and run.width == natural_width(part, start, run.end)
+    and can_squeeze(part, run.width)
+    and (can_stretch(part, run.width) or run.end == part.measures.size)
+}
+
+pub spec fn has_time_to_turn(part: Part, barline: Int) -> Bool {
+  part.measures.get(barline - 1) is some(measure) and measure.rest_after >= part.turn_time
+}
+
+// The next line goes on from where this one ends, either just below it or at the top of the next
+// page.
+pub spec fn may_follow(part: Part, place: Place, run: Run, next: Place) -> Bool {
+  is_below = next.side == place.side
+    and next.row == place.row + 1
+    and (next.row + 1) * part.line_height <= part.page_height
+  is_on_next_page = next.side != place.side
+    and next.row == 0
+    and (place.side == :left or has_time_to_turn(part, run.end))
+  next.barline == run.end and (is_below or is_on_next_page)
+}
+
+pub spec fn are_in_order(part: Part, lines: [Line]) -> Bool {
+  (every line in lines { is_line(part, line.place.barline, line.run) })
+    and every i in 1..lines.size {
+      may_follow(part, lines[i - 1].place, lines[i - 1].run, lines[i].place)
+    }
+}
+
+pub spec fn is_legal(part: Part, lines: [Line]) -> Bool {
+  lines.size > 0
+    and lines[0].place.barline == 0
+    and lines[0].place.side == part.first_side
+    and lines[0].place.row == 0
+    and are_in_order(part, lines)
+    and lines[lines.size - 1].run.end == part.measures.size
+}
+
+// The square of the width that a line gains or loses. A short last line isn't stretched.
+pub spec fn line_unevenness(part: Part, run: Run) -> Int {
+  gap = part.page_width - run.width
+  if run.end == part.measures.size and gap > 0 { 0 } else { gap * gap }
+}
+
+// The square of the height of the lines that a page lacks, if `next` begins another page.
+pub spec fn page_unevenness(part: Part, place: Place, next: Place) -> Int {
+  gap = (part.page_height / part.line_height - (place.row + 1)) * part.line_height
+  if next.row == 0 { gap * gap } else { 0 }
+}
+
+pub spec fn unevenness(part: Part, lines: [Line]) -> Int {
+  last = lines.last() else return 0
+  earlier = lines[..lines.size - 1]
+  before = earlier.last() else return line_unevenness(part, last.run)
+  unevenness(part, earlier)
+    + page_unevenness(part, before.place, last.place)
+    + line_unevenness(part, last.run)
+}
