@@ -1,5 +1,10 @@
 // Finds the most even layout of a part, by dynamic programming from its last barline to its first.
+part proofs/layout
+
 import ./part { Part, Run, Side, opposite }
+import ./rules {
+  are_in_order, is_legal, is_line, line_unevenness, may_follow, page_unevenness, unevenness,
+}
 
 // Where a line begins: at which barline, on which side, and below how many lines of its page.
 pub data Place { barline: Size, side: Side, row: Size }
@@ -21,10 +26,30 @@ data Choices { left: List<Choice?> = [], right: List<Choice?> = [] }
 
 // Returns none if no layout keeps the part's limits and has time for its turns.
 pub fn most_even(part: Part) -> Layout? {
+  claim if result is some(best) {
+    is_legal(part, best.lines) and best.unevenness == unevenness(part, best.lines)
+  }
+
+  claim every other: List<Line> {
+    if is_legal(part, other) {
+      result is some(best) and best.unevenness <= unevenness(part, other)
+    }
+  }
+
   choices = choose_everywhere(part)
   var place = Place { barline: 0, side: part.first_side, row: 0 }, lines = List<Line>()
+  prove every other: List<Line> {
+    if is_legal(part, other) { is_no_worse(lookup(choices, place), unevenness(part, other)) }
+  } by {
+    first_beats_layout(part, choices, other)
+  }
+
   first = try choice_at(choices, place)
   loop {
+    invariant is_place(part, place) and leads_to(part, lines, place)
+    invariant lookup(choices, place) is some(later)
+      and first.unevenness == unevenness_before(part, lines, place) + later.unevenness
+
     choice = choice_at(choices, place) else panic("a choice only leads where there's another")
     lines.push(Line { place, run: choice.run })
     place = choice.next else return Layout { lines, unevenness: first.unevenness }
@@ -32,6 +57,8 @@ pub fn most_even(part: Part) -> Layout? {
 }
 
 fn choice_at(choices: [Choices], place: Place) -> Choice? {
+  claim result == lookup(choices, place)
+
   match place.side {
     :left => choices[place.barline].left[place.row]
     :right => choices[place.barline].right[place.row]
@@ -39,18 +66,41 @@ fn choice_at(choices: [Choices], place: Place) -> Choice? {
 }
 
 fn choose_everywhere(part: Part) -> List<Choices> {
+  claim is_settled_from(part, result, 0)
+
   var choices = List.filled(part.measures.size, Choices {})
   for barline in reverse 0..part.measures.size {
+    invariant choices.size == part.measures.size and is_settled_from(part, choices, barline)
+
     runs = part.runs_from(barline)
     var here = Choices {}
 
     // Every line above this one holds a measure, so a very tall page can't make the table huge.
     for row in 0..min(part.lines_per_page(), barline + 1) {
+      invariant here.left.size == row and here.right.size == row
+      invariant every done in 0..row {
+        is_settled(part, choices, Place { barline, side: :left, row: done }, here.left[done])
+          and is_settled(
+            part,
+            choices,
+            Place { barline, side: :right, row: done },
+            here.right[done],
+          )
+      }
+
       here.left.push(choose(part, choices, Place { barline, side: :left, row }, runs))
       here.right.push(choose(part, choices, Place { barline, side: :right, row }, runs))
     }
 
+    spec before = choices
     choices[barline] = here
+    prove every place: Place {
+      if is_place(part, place) and place.barline >= barline {
+        is_settled(part, choices, place, lookup(choices, place))
+      }
+    } by {
+      stays_settled(part, before, choices, place, lookup(choices, place))
+    }
   }
 
   choices
@@ -59,9 +109,20 @@ fn choose_everywhere(part: Part) -> List<Choices> {
 // Tries each run at a place, given the choices at all later barlines. A tie goes to the candidate
 // that's tried last, which is the longer line, and then the fuller page.
 fn choose(part: Part, choices: [Choices], place: Place, runs: [Run]) -> Choice? {
+  proved require is_place(part, place)
+  proved require every run in runs { is_line(part, place.barline, run) }
+  proved require every run: Run {
+    if is_line(part, place.barline, run) { runs.has(run) }
+  }
+
+  claim is_settled(part, choices, place, result)
+
   var best: Choice? = none
   empty_rows = part.lines_per_page() - (place.row + 1)
-  for run in runs {
+  for index, run in runs {
+    invariant is_sound(part, choices, place, best)
+    invariant every tried in runs[..index] { beats(part, choices, place, best, tried) }
+
     line_cost = squared(part.printed_width(run) - run.width)
     if run.end == part.measures.size {
       best = better(best, Choice { run, next: none, unevenness: line_cost })
