@@ -80,3 +80,32 @@ pub spec fn unevenness(part: Part, lines: [Line]) -> Int {
     + page_unevenness(part, before.place, last.place)
     + line_unevenness(part, last.run)
 }
+
+// The lemmas below are about what would hurt a player, in words that don't depend on those above.
+
+// No measure is lost or printed twice.
+pub proof fn prints_each_measure_once(part: Part, lines: [Line], measure: Int) {
+  require is_legal(part, lines), 0 <= measure < part.measures.size
+  claim lines.count(line => line.place.barline <= measure < line.run.end) == 1
+
+  prove every i in 0..lines.size {
+    lines[..i + 1].count(line => line.place.barline <= measure < line.run.end)
+      == if measure < lines[i].run.end { 1 } else { 0 }
+  }
+}
+
+// Count the pages as they come, beginning with 1 on the right or with 2 on the left. The player is
+// never hurried off an odd one.
+pub proof fn never_hurries_a_turn(part: Part, lines: [Line], next: Int) {
+  require is_legal(part, lines), 0 < next < lines.size, lines[next].place.row == 0
+
+  spec skipped = if part.first_side == :left { 1 } else { 0 }
+  claim if (skipped + lines[..next].count(line => line.place.row == 0)) % 2 == 1 {
+    part.measures[lines[next].place.barline - 1].rest_after >= part.turn_time
+  }
+
+  prove every i in 0..lines.size {
+    ((skipped + lines[..i + 1].count(line => line.place.row == 0)) % 2 == 1)
+      == (lines[i].place.side == :right)
+  }
+}
