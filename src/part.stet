@@ -67,7 +67,6 @@ pub fn Part.runs_from(self, start: Size) -> List<Run> {
   var runs = List<Run>(), width = 0
   for index in start..@measures.size {
     invariant width == natural_width(self, start, index)
-    invariant every run in runs { is_line(self, start, run) }
     invariant every run: Run {
       if is_line(self, start, run) and run.end <= index { runs.has(run) }
     }

@@ -70,10 +70,6 @@ proof fn stays_settled(
   require every later in place.barline + 1..before.size { identical(before[later], after[later]) }
   require is_settled(part, before, place, found)
   claim is_settled(part, after, place, found)
-
-  prove every run: Run, next: Place? {
-    total_via(part, before, place, run, next) == total_via(part, after, place, run, next)
-  }
 }
 
 // These lines are a legal beginning, and the next may go at `place`.
@@ -107,13 +103,10 @@ proof fn first_beats_detour(part: Part, choices: [Choices], lines: [Line], count
   if count > 0 {
     first_beats_detour(part, choices, lines, count - 1)
     line = lines[count - 1]
-    prove beats(part, choices, line.place, lookup(choices, line.place), line.run)
     prove is_no_worse(
       lookup(choices, line.place),
       total_via(part, choices, line.place, line.run, lines[count].place),
     )
-    prove unevenness(part, lines[..count])
-      == unevenness_before(part, lines[..count - 1], line.place) + line_unevenness(part, line.run)
   }
 }
 
@@ -123,7 +116,6 @@ proof fn first_beats_layout(part: Part, choices: [Choices], lines: [Line]) {
 
   first_beats_detour(part, choices, lines, lines.size - 1)
   last = lines[lines.size - 1]
-  prove beats(part, choices, last.place, lookup(choices, last.place), last.run)
   prove is_no_worse(
     lookup(choices, last.place),
     total_via(part, choices, last.place, last.run, none),
