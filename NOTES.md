@@ -14,4 +14,17 @@
 3. No line is stretched or squeezed past my limits, and no page has more lines than fit on it.
 4. No layout that keeps these rules is more even than the one that I get.
 5. I'm told that there's no layout only when there's none, and I'm shown the passage in the way.
-6. A mistake in my file is reported with its line, and is never guessed around.
+6. A mistake in my file is pointed out, and is never guessed around.
+
+## Other rules
+- Of two equally even layouts, the one that's chosen has the longer line where they first differ, or
+  else stays on its page there.
+- A rest at the very start or end of the part counts only for its written length.
+- `turn 0` allows a turn at any barline.
+- A gradual change of tempo has to be written as steps, and a fermata adds no time.
+- Pages are numbered from 1, whichever side the first is on.
+- A rest's length is shown rounded down to a millisecond, and stretch to the nearest 0.1%.
+- Only one obstacle is reported. A measure that's too wide comes first, then a passage that makes no
+  lines, and then the first passage that no choice of pages can get through.
+- Only the first mistake in a file is reported. A missing setting, or a line that's taller than the
+  page, is a mistake in the whole file and has no line number.
