@@ -1,4 +1,5 @@
-import ./samples { After, SmallPart, all_candidates, judge, sample_part }
+import random
+import ./samples { After, SmallPart, draw_part, judge, most_even_candidates, sample_part }
 
 // Writes the barline that each line ends at, with a bar between pages.
 fn breaks(part: Part) -> Text {
@@ -34,24 +35,45 @@ test "a tie goes to the longer line" {
   expect breaks(sample_part([(90, 0), (20, 0), (90, 0), (100, 0)], lines_per_page: 9)) == "2 3 4"
 }
 
+test "a tie between lines of the same length goes to the fuller page" {
+  // The page that ends at the third measure's rest is short, or else the page before it is.
+  part = sample_part([(100, 0), (100, 0), (100, 3), (100, 0), (100, 0)])
+  expect breaks(Part { ..part, first_side: :left }) == "1 2 | 3 | 4 5"
+}
+
 test "a page may be far taller than the part" {
   part = Part { ..sample_part([(100, 0), (100, 0)]), page_height: 999_999_999, line_height: 1 }
   expect breaks(part) == "1 2"
 }
 
-test "agrees with trying every layout" (sample: SmallPart) {
-  part = sample.part()
-  size = part.measures.size
-  least = all_candidates(size - 1).filter_map(start => judge(part, start + [:new_page])).min()
+fn expect_the_models_layout(part: Part) {
+  best = most_even_candidates(part).first()
   layout = most_even(part) else {
-    expect least is none
+    expect best is none
     return
   }
 
-  var chosen = List.filled(size, After.same_line)
+  var chosen = List.filled(part.measures.size - 1, After.same_line) + [After.new_page]
   for line in layout.lines[1..] {
     chosen[line.place.barline - 1] = if line.place.row == 0 { :new_page } else { :new_line }
   }
 
-  expect least is some(score) and layout.unevenness == score and judge(part, chosen) == score
+  expect best == chosen and judge(part, chosen) == layout.unevenness
+}
+
+test "agrees with trying every layout" (sample: SmallPart) {
+  expect_the_models_layout(sample.part())
+}
+
+test "agrees with trying every layout, on any page and with any limits" (seed: u64) {
+  var rng = random.new(seed)
+  for _ in 0..10 { expect_the_models_layout(draw_part(edit rng)) }
+}
+
+test "drawn parts often have one best layout, several or none" {
+  var rng = random.new(1)
+  counts = List.filled_by(300, _ => most_even_candidates(draw_part(edit rng)).size)
+  expect counts.count(count => count == 0) >= 30
+  expect counts.count(count => count == 1) >= 30
+  expect counts.count(count => count > 1) >= 10
 }

@@ -1,4 +1,5 @@
 // Parts for the tests of several modules.
+import random { Rng }
 import ./part { Label, Measure, Part, Side }
 
 // Lines are 100 mm wide and 10 mm high, and take 80 to 125 mm of music. A turn needs 3 seconds.
@@ -44,6 +45,41 @@ pub fn SmallPart.part(self) -> Part {
   Part { ..sample_part(measures, @lines_per_page), first_side: @first_side }
 }
 
+pub fn pick<T: Copy>(edit rng: Rng, choices: [T]) -> T { choices[rng.below(choices.size)] }
+
+// Draws a small part with any size of page and any limits. Most of its lengths are multiples of one
+// unit, so that layouts often tie and lines land on a limit, or miss it by the least that they can.
+pub fn draw_part(edit rng: Rng) -> Part {
+  unit = pick(edit rng, [2, 1000, 3333, 50_000_000])
+  page_units = rng.between(2, 10)
+  line_height = unit * rng.between(1, 3)
+  turn_time = pick(edit rng, [0, 1, 2500, 3000, 999_999_999])
+  is_ragged = rng.chance(0.3)
+  var measures = List<Measure>()
+  for number in 1..=max(rng.between(1, 7), rng.between(1, 7)) {
+    error = if is_ragged { rng.between(-1, 1) } else { 0 }
+    units = if rng.chance(0.03) { 19 } else { rng.between(1, page_units) }
+    rest =
+      pick(edit rng, [0, turn_time / 2, turn_time - 1, turn_time - 1, turn_time, turn_time + 1])
+    measures.push(Measure {
+      width: unit * units + error,
+      rest_after: max(rest, 0),
+      label: Label { first: number, last: number, file_line: number + 10 },
+    })
+  }
+
+  Part {
+    page_width: unit * page_units,
+    page_height: line_height * rng.between(1, 3) + pick(edit rng, [0, 1, line_height - 1]),
+    line_height,
+    stretch: pick(edit rng, [0, 25_000, 33_333, 50_000, 100_000, 200_000, 999_999_999]),
+    squeeze: pick(edit rng, [0, 0, 10_000, 20_000, 33_333, 50_000, 99_999]),
+    turn_time,
+    first_side: pick(edit rng, Side.all),
+    measures,
+  }
+}
+
 // What follows is a slow model, written from the rules in README.md. A candidate layout says what
 // comes after each of the part's first measures.
 pub type After = same_line | new_line | new_page
@@ -55,8 +91,8 @@ pub fn all_candidates(size: Int) -> List<List<After>> {
 
 // Returns the unevenness so far, or none if a rule is broken. The part's last measure ends its line
 // and its page, whatever the candidate says.
-pub fn judge(part: Part, candidate: [After]) -> Int? {
-  var total = 0, width = 0, lines = 0, page = if part.first_side == :right { 1 } else { 2 }
+pub fn judge(part: Part, candidate: [After]) -> i128? {
+  var total: i128 = 0, width = 0, lines = 0, page = if part.first_side == :right { 1 } else { 2 }
   for index, after in candidate {
     is_last = index == part.measures.size - 1
     width += part.measures[index].width
@@ -64,7 +100,7 @@ pub fn judge(part: Part, candidate: [After]) -> Int? {
 
     gap = if is_last and width < part.page_width { 0 } else { part.page_width - width }
     if gap * 100_000 > width * part.stretch or -gap * 100_000 > width * part.squeeze { return none }
-    total += gap * gap
+    total += i128(gap) * gap
     width = 0
     lines += 1
     if lines * part.line_height > part.page_height { return none }
@@ -77,4 +113,17 @@ pub fn judge(part: Part, candidate: [After]) -> Int? {
   }
 
   total
+}
+
+// Returns the most even layouts, with the one that wins a tie first. Where two candidates first
+// differ, `all_candidates` puts the longer line first, and then the one that stays on its page.
+pub fn most_even_candidates(part: Part) -> List<List<After>> {
+  scored = all_candidates(part.measures.size - 1).filter_map(start => {
+    candidate = start + [After.new_page]
+    score = try judge(part, candidate)
+    (candidate, score)
+  })
+
+  least = scored.map(((_, score)) => score).min() else return []
+  scored.filter(((_, score)) => score == least).map(((candidate, _)) => candidate)
 }
