@@ -26,5 +26,7 @@
 - A rest's length is shown rounded down to a millisecond, and stretch to the nearest 0.1%.
 - Only one obstacle is reported. A measure that's too wide comes first, then a passage that makes no
   lines, and then the first passage that no choice of pages can get through.
+- Where several rests in that passage are equally the longest, or are long enough but where no page
+  can end, the latest is named.
 - Only the first mistake in a file is reported. A missing setting, or a line that's taller than the
   page, is a mistake in the whole file and has no line number.

@@ -70,10 +70,19 @@ test "agrees with trying every layout, on any page and with any limits" (seed: u
   for _ in 0..10 { expect_the_models_layout(draw_part(edit rng)) }
 }
 
-test "drawn parts often have one best layout, several or none" {
+test "drawn parts have no layout, one best, and both kinds of tie" {
   var rng = random.new(1)
-  counts = List.filled_by(300, _ => most_even_candidates(draw_part(edit rng)).size)
-  expect counts.count(count => count == 0) >= 30
-  expect counts.count(count => count == 1) >= 30
-  expect counts.count(count => count > 1) >= 10
+  bests = List.filled_by(1000, _ => most_even_candidates(draw_part(edit rng)))
+  expect bests.count(best => best.size == 0) >= 100 and bests.count(best => best.size == 1) >= 100
+
+  // What the winner of each tie does where it first differs from the next best.
+  winning_moves = bests.filter_map(best => {
+    [first, second, ..] = best else return none
+    var index = 0
+    while first[index] == second[index] { index += 1 }
+    first[index]
+  })
+
+  expect winning_moves.count(after => after == :same_line) >= 10
+  expect winning_moves.count(after => after == :new_line) >= 10
 }

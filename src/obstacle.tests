@@ -1,5 +1,6 @@
+import random
 import ./layout
-import ./samples { After, SmallPart, all_candidates, judge, sample_part }
+import ./samples { After, SmallPart, all_candidates, draw_part, judge, sample_part }
 
 test "a measure that's too wide for any line" {
   expect find(sample_part([(125, 3), (126, 3), (100, 0)])) == :too_wide(1)
@@ -13,6 +14,16 @@ test "measures that are too little for a line, and then too much" {
 test "a passage that outlasts two facing pages" {
   part = sample_part([(100, 3), (100, 2), (100, 0), (100, 1), (100, 0), (100, 0), (100, 3)])
   expect find(part) == :no_turn(NoTurn { last_turn: 1, reach: 5, longest_rest: 2, stranded: none })
+}
+
+test "of several rests that are equally long, the latest is shown" {
+  part = sample_part([(100, 2), (100, 2), (100, 0), (100, 0)], lines_per_page: 3)
+  expect find(part) == :no_turn(NoTurn { last_turn: 0, reach: 3, longest_rest: 2, stranded: none })
+}
+
+test "of several rests that no line can end at, the latest is shown" {
+  expect find(sample_part([(100, 0), (30, 9), (30, 3), (40, 0), (100, 0)]))
+    == :no_turn(NoTurn { last_turn: 0, reach: 4, longest_rest: 4, stranded: 3 })
 }
 
 test "a rest that no line can end at" {
@@ -41,33 +52,89 @@ fn first_bad_turn(part: Part, candidate: [After]) -> (Int, Int) {
   panic("the candidate has no bad turn")
 }
 
-test "points to where every layout breaks down" (sample: SmallPart) {
-  part = sample.part()
-  size = part.measures.size
-  found = find(part)
-  expect (found is none) == (layout.most_even(part) is not none)
-  obstacle = found else return
-
+// Lists the ways to lay out the measures before a barline, if turns took no time.
+fn hasty_candidates(part: Part, barline: Int) -> List<List<After>> {
   hasty = Part { ..part, turn_time: 0 }
-  if_turns_were_free = all_candidates(size - 1)
+  all_candidates(barline - 1)
     .map(start => start + [After.new_page])
     .filter(candidate => judge(hasty, candidate) is not none)
-  match obstacle {
-    :too_wide(_) => panic("every generated measure fits on a line")
-    :no_line(gap) => {
-      expect if_turns_were_free.is_empty()
-      for barline in max(gap.start, 1)..size {
-        beginnings = all_candidates(barline - 1).map(start => start + [After.new_page])
-        expect beginnings.any(lines => judge(hasty, lines) is not none) == (barline == gap.start)
-      }
+}
 
-      expect gap.long_width == part.measures[gap.start..gap.end].sum(measure => measure.width)
-      expect 0 < gap.short_width < 80_000 and gap.long_width > 125_000
-    }
-    :no_turn(passage) => {
-      stops = if_turns_were_free.map(candidate => first_bad_turn(part, candidate))
-      expect stops.map(stop => stop.0).max() == passage.last_turn
-      expect stops.map(stop => stop.1).max() == passage.reach
-    }
+fn is_too_wide(part: Part, width: Int) -> Bool {
+  (width - part.page_width) * 100_000 > width * part.squeeze
+}
+
+fn expected_no_line(part: Part) -> NoLine {
+  var start = 0
+  for barline in 1..part.measures.size {
+    if not hasty_candidates(part, barline).is_empty() { start = barline }
   }
+
+  widths = part.measures.map(measure => measure.width)
+  var end = start + 1
+  while not is_too_wide(part, widths[start..end].sum()) { end += 1 }
+  NoLine {
+    start,
+    end,
+    short_width: widths[start..end - 1].sum(),
+    long_width: widths[start..end].sum(),
+  }
+}
+
+fn expected_no_turn(part: Part, candidates: [List<After>]) -> NoTurn {
+  stops = candidates.map(candidate => first_bad_turn(part, candidate))
+  last_turn = stops.map(stop => stop.0).max() else panic("there's a candidate")
+  bad_turns = stops.map(stop => stop.1).filter(barline => barline > last_turn)
+  reach = bad_turns.max() else panic("a bad turn follows the last good one")
+  longest_rest = bad_turns.max_by(barline => (part.measures[barline - 1].rest_after, barline))
+    else panic("there's a bad turn")
+  stranded = List.filled_by(reach, barline => barline).last_where(barline => {
+    barline > last_turn and part.measures[barline - 1].rest_after >= part.turn_time
+  })
+
+  NoTurn { last_turn, reach, longest_rest, stranded: stranded.map(barline => Size(barline)) }
+}
+
+// Works out every field of the obstacle, by trying all the layouts.
+fn expected_obstacle(part: Part) -> Obstacle? {
+  if part.measures.find_where(measure => is_too_wide(part, measure.width)) is some(index) {
+    return :too_wide(index)
+  }
+
+  candidates = hasty_candidates(part, part.measures.size)
+  if candidates.is_empty() { return :no_line(expected_no_line(part)) }
+  if candidates.any(candidate => judge(part, candidate) is not none) { return none }
+  :no_turn(expected_no_turn(part, candidates))
+}
+
+fn expect_the_models_obstacle(part: Part) {
+  found = find(part)
+  expect found == expected_obstacle(part)
+  expect (found is none) == (layout.most_even(part) is not none)
+  if found is some(:no_line(gap)) {
+    expect 0 < gap.short_width
+    expect (part.page_width - gap.short_width) * 100_000 > gap.short_width * part.stretch
+  }
+}
+
+test "points to where every layout breaks down" (sample: SmallPart) {
+  expect_the_models_obstacle(sample.part())
+}
+
+test "points to where every layout breaks down, on any page and with any limits" (seed: u64) {
+  var rng = random.new(seed)
+  for _ in 0..10 { expect_the_models_obstacle(draw_part(edit rng)) }
+}
+
+test "drawn parts have every kind of obstacle" {
+  var rng = random.new(1)
+  found = List.filled_by(1000, _ => draw_part(edit rng)).filter_map(part => find(part))
+  expect found.count(obstacle => obstacle is :too_wide(_)) >= 10
+  expect found.count(obstacle => obstacle is :no_line(_)) >= 10
+
+  passages =
+    found.filter_map(obstacle => if obstacle is :no_turn(passage) { passage } else { none })
+  expect passages.count(passage => passage.last_turn > 0) >= 10
+  expect passages.count(passage => passage.longest_rest < passage.reach) >= 10
+  expect passages.count(passage => passage.stranded is not none) >= 10
 }

@@ -52,13 +52,16 @@ pub fn pick<T: Copy>(edit rng: Rng, choices: [T]) -> T { choices[rng.below(choic
 pub fn draw_part(edit rng: Rng) -> Part {
   unit = pick(edit rng, [2, 1000, 3333, 50_000_000])
   page_units = rng.between(2, 10)
+
+  // With so few measures, only wide ones fill enough pages to need a second turn.
+  least_units = pick(edit rng, [1, page_units / 2, page_units])
   line_height = unit * rng.between(1, 3)
   turn_time = pick(edit rng, [0, 1, 2500, 3000, 999_999_999])
   is_ragged = rng.chance(0.3)
   var measures = List<Measure>()
-  for number in 1..=max(rng.between(1, 7), rng.between(1, 7)) {
+  for number in 1..=min(rng.between(1, 10), 7) {
     error = if is_ragged { rng.between(-1, 1) } else { 0 }
-    units = if rng.chance(0.03) { 19 } else { rng.between(1, page_units) }
+    units = if rng.chance(0.01) { 19 } else { rng.between(least_units, page_units) }
     rest =
       pick(edit rng, [0, turn_time / 2, turn_time - 1, turn_time - 1, turn_time, turn_time + 1])
     measures.push(Measure {
@@ -70,7 +73,8 @@ pub fn draw_part(edit rng: Rng) -> Part {
 
   Part {
     page_width: unit * page_units,
-    page_height: line_height * rng.between(1, 3) + pick(edit rng, [0, 1, line_height - 1]),
+    page_height: line_height * pick(edit rng, [1, 2, 2, 3])
+      + pick(edit rng, [0, 1, line_height - 1]),
     line_height,
     stretch: pick(edit rng, [0, 25_000, 33_333, 50_000, 100_000, 200_000, 999_999_999]),
     squeeze: pick(edit rng, [0, 0, 10_000, 20_000, 33_333, 50_000, 99_999]),
