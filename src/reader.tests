@@ -1,3 +1,7 @@
+import random
+import ./sample_files { draw_file }
+import ./samples { pick }
+
 const settings = "page 180 x 250.5\nline-height 25\nstretch 30%\nsqueeze 7.5%\nturn 2.5\n"
 
 // The music begins on line 8.
@@ -91,3 +95,36 @@ test "nothing that matters has a default" {
 
 expect complaint(with_music("measure 9 play 4").replace("250.5", "24.999"))
   == "a line is taller than the page"
+
+test "reads a drawn file as the part that it describes" (seed: u64) {
+  var rng = random.new(seed)
+  for _ in 0..10 {
+    file = draw_file(edit rng)
+    expect read_part(file.lines.join("\n")) == file.part
+  }
+}
+
+test "a slip on any line of a drawn file is reported at that line" (seed: u64) {
+  var rng = random.new(seed)
+  file = draw_file(edit rng)
+  for index, line in file.lines {
+    words: List<Text> = line.cut('#').0.words().map(word => "{word}")
+    if words.is_empty() { continue }
+
+    at = rng.below(words.size)
+    slips = [
+      words[..at] + words[at + 1..],
+      words[..=at] + words[at..],
+      words[..at] + ["{words[at]}?"] + words[at + 1..],
+      words[..at] + ["-1"] + words[at + 1..],
+      words + ["1"],
+      words + [pick(edit rng, ["rest", "play"]), "1/999999"],
+    ]
+
+    for slip in slips {
+      var lines = copy file.lines
+      lines[index] = slip.join(" ")
+      expect complaint(lines.join("\n")).starts_with("{index + 1}: ")
+    }
+  }
+}

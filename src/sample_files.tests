@@ -1,0 +1,127 @@
+// Draws part files for tests. Each comes with the Part that it describes, worked out from README.md
+// without the reader, its fractions or its timing.
+import random { Rng }
+import ./part { Label, Measure, Part }
+import ./samples { draw_part, pick }
+
+pub data SampleFile { lines: List<Text>, part: Part }
+
+// A tick is a twelfth of a beat. At these tempos, it lasts a whole number of ninths of a
+// millisecond.
+table Pace | written: Str | ninths: Int {
+  slow     | "37.5"       | 1200
+  steady   | "60"         | 750
+  walking  | "90"         | 500
+  brisk    | "112.500"    | 400
+  fast     | "180"        | 250
+}
+
+data Tick { ninths: Int, is_silent: Bool }
+
+// The file so far, and what a listener would have heard of it.
+data Copyist {
+  rng: Rng,
+  lines: List<Text> = [],
+  ticks: List<Tick> = [],
+  pace: Pace = :steady,
+  ticks_per_measure: Int = 48,
+  next_number: Int = 1,
+}
+
+fn thousandths(units: Int) -> Text { "{units / 1000}.{(units % 1000).zero_pad(3)}" }
+
+fn Copyist.spell_beats(edit self, ticks: Int) -> Text {
+  if ticks % 3 == 0 and @rng.chance(0.5) { thousandths(ticks * 1000 / 12) } else { "{ticks}/12" }
+}
+
+fn Copyist.change_tempo(edit self) -> Text {
+  @pace = pick(edit @rng, Pace.all)
+  "tempo {@pace.written}"
+}
+
+fn Copyist.change_meter(edit self) -> Text {
+  @ticks_per_measure = pick(edit @rng, [8, 12, 18, 48])
+  "beats {@spell_beats(@ticks_per_measure)}"
+}
+
+// Writes what may come between two measures, or must come before the first.
+fn Copyist.write_changes(edit self, is_first: Bool) {
+  var changes = List<Text>()
+  if is_first or @rng.chance(0.2) { changes.push(@change_tempo()) }
+  if is_first or @rng.chance(0.2) { changes.push(@change_meter()) }
+  if @rng.chance(0.2) { changes.push(pick(edit @rng, ["", "# tempo 1", " \t"])) }
+  if @rng.chance(0.1) {
+    @next_number = @rng.between(0, 30)
+    changes.push("number {@next_number}")
+  }
+
+  @rng.shuffle(edit changes)
+  @lines.extend(changes)
+}
+
+fn Copyist.write_measure(edit self, width: Int) -> Label {
+  var line = "measure {thousandths(width)}", ticks_left = @ticks_per_measure, count = 1
+  if @rng.chance(0.1) {
+    count = @rng.between(1, 3)
+    line = "multirest {thousandths(width)} measures {count}"
+    @ticks.grow_by(count * ticks_left, Tick { ninths: @pace.ninths, is_silent: true })
+    ticks_left = 0
+  }
+
+  while ticks_left > 0 {
+    ticks = @rng.between(1, ticks_left)
+    is_silent = @rng.chance(0.5)
+    line.add(" {if is_silent { "rest" } else { "play" }} {@spell_beats(ticks)}")
+    @ticks.grow_by(ticks, Tick { ninths: @pace.ninths, is_silent })
+    ticks_left -= ticks
+    if @rng.chance(0.2) { line.add("\t{@change_tempo()}") }
+  }
+
+  if @rng.chance(0.1) { line.add("# rest 1") }
+  @lines.push(line)
+  @next_number += count
+  Label { first: @next_number - count, last: @next_number - 1, file_line: @lines.size }
+}
+
+fn silence_around(ticks: [Tick], barline: Int) -> Int {
+  var from = barline, to = barline
+  while from > 0 and ticks[from - 1].is_silent { from -= 1 }
+  while to < ticks.size and ticks[to].is_silent { to += 1 }
+  ticks[from..to].sum(tick => tick.ninths) / 9
+}
+
+pub fn draw_file(edit rng: Rng) -> SampleFile {
+  shape = draw_part(edit rng)
+  var settings: List<Text> = [
+    "page {thousandths(shape.page_width)} x {thousandths(shape.page_height)}",
+    "line-height {thousandths(shape.line_height)}",
+    "stretch {thousandths(shape.stretch)}%",
+    "squeeze {thousandths(shape.squeeze)}%",
+  ]
+
+  if shape.first_side == :left or rng.chance(0.5) {
+    settings.push("first-page {shape.first_side.name}")
+  }
+
+  rng.shuffle(edit settings)
+  var copyist = Copyist { rng: random.new(rng.next()) }, written = List<(Label, Int)>()
+  for index, measure in shape.measures {
+    if rng.chance(0.5) and settings.pop() is some(setting) { copyist.lines.push(setting) }
+    copyist.write_changes(is_first: index == 0)
+    label = copyist.write_measure(measure.width)
+    written.push((label, copyist.ticks.size))
+  }
+
+  measures = List.filled_by(written.size, index => Measure {
+    width: shape.measures[index].width,
+    rest_after: silence_around(copyist.ticks, written[index].1),
+    label: written[index].0,
+  })
+
+  // The player needs exactly as long as one of the rests, or a millisecond more.
+  turn_time = Int(pick(edit rng, measures).rest_after) + rng.between(0, 1)
+  SampleFile {
+    lines: copyist.lines + settings + ["turn {thousandths(turn_time)}"],
+    part: Part { ..shape, turn_time, measures },
+  }
+}
