@@ -1,6 +1,10 @@
 // These tests run the real main on a simulated machine.
+import random
 import tasks
 import server/scenarios { CommandResult, run_command, start_command }
+import ./part { Part }
+import ./sample_files { draw_file }
+import ./samples { After, judge, most_even_candidates }
 
 const short_part = """
   page 100 x 20
@@ -137,4 +141,90 @@ test "damaged input doesn't crash or hang the program" (position: u16, new_byte:
     if obstacle.find(part) is some(cause) { return report.describe_obstacle(part, cause) }
     report.describe_layout(part, layout.most_even(part) else panic("nothing is in the way"))
   })
+}
+
+// Writes units / 10^places, with no trailing zeros.
+fn shown(units: i128, places: Int) -> Text {
+  digits = "{units}".pad_start(places + 1, '0')
+  fraction = digits[digits.size - places..].trim_end_chars("0")
+  "{digits[..digits.size - places]}{if fraction.is_empty() { "" } else { "." }}{fraction}"
+}
+
+fn counted(count: Int, noun: Str) -> Text { "{count} {noun}{if count == 1 { "" } else { "s" }}" }
+
+fn expected_names(part: Part, start: Int, end: Int) -> Text {
+  first = part.measures[start].label.first
+  last = part.measures[end - 1].label.last
+  if end - start == 1 and first == last { "measure {first}" } else { "measures {first}-{last}" }
+}
+
+fn expected_spacing(part: Part, start: Int, end: Int) -> Text {
+  width = part.measures[start..end].sum(measure => measure.width)
+  gap = part.page_width - width
+  if gap == 0 or (gap > 0 and end == part.measures.size) { return "natural width" }
+
+  tenths = (gap.abs() * 10_000 / width + 5) / 10
+  "{if gap > 0 { "stretched" } else { "squeezed" }} {tenths / 10}.{tenths % 10}%"
+}
+
+// The lines of the plan for one of the model's layouts, with single spaces between their words.
+fn expected_plan(part: Part, candidate: [After]) -> List<Text> {
+  var plan = List<Text>(), page = List<Text>(), start = 0, pages = 0, turns = 0
+  for index, after in candidate {
+    if after == :same_line { continue }
+    end = index + 1
+    page.push("{expected_names(part, start, end)} {expected_spacing(part, start, end)}")
+    start = end
+    if after == :new_line { continue }
+
+    pages += 1
+    is_right = (pages % 2 == 1) == (part.first_side == :right)
+    room = counted(part.page_height / part.line_height, "line")
+    plan.push("Page {pages} ({if is_right { "right" } else { "left" }}), {page.size} of {room}")
+    plan.extend(page)
+    page.clear()
+    if is_right and end < candidate.size {
+      turns += 1
+      last = part.measures[index]
+      plan.push("TURN after measure {last.label.last}, in a rest of {shown(last.rest_after, 3)} s")
+    }
+
+    plan.push("")
+  }
+
+  score = judge(part, candidate) else panic("the model's layout is legal")
+  plan + ["{counted(pages, "page")}, {counted(turns, "turn")}, unevenness {shown(score, 6)}"]
+}
+
+// The first line of the refusal. obstacle.tests checks the passage, and this checks how it's named.
+fn expected_refusal(part: Part) -> Text {
+  (trouble, start, end) = match obstacle.find(part) else panic("the model found no layout") {
+    :too_wide(index) => ("there's no room on a line for", Int(index), index + 1)
+    :no_line(gap) => ("the lines can't get through", Int(gap.start), Int(gap.end))
+    :no_turn(passage) => ("there's nowhere to turn in", Int(passage.last_turn), passage.reach + 1)
+  }
+
+  first = part.measures[start].label.file_line
+  last = part.measures[end - 1].label.file_line
+  in_file = if end - start == 1 { "line {first}" } else { "lines {first}-{last}" }
+  "pageturn: no layout exists: {trouble} {expected_names(part, start, end)} ({in_file} of the file)"
+}
+
+test "what's printed for a drawn file is what trying every layout of its music gives" (seed: u64)
+    with scenarios {
+  var rng = random.new(seed)
+  files = List.filled_by(5, _ => draw_file(edit rng))
+  with_tool(
+    () => for file in files {
+      run = run_command("-", input: file.lines.join("\n"))
+      if most_even_candidates(file.part).first() is some(best) {
+        expect run.exit_code == 0 and run.stderr == ""
+        expect run.stdout.lines().map(line => line.words().list().join(" "))
+          == expected_plan(file.part, best)
+      } else {
+        expect run.exit_code == 1 and run.stdout == ""
+        expect run.stderr.lines()[0] == expected_refusal(file.part)
+      }
+    }
+  )
 }
