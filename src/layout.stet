@@ -1,9 +1,10 @@
 // Finds the most even layout of a part, by dynamic programming from its last barline to its first.
 part proofs/layout
 
-import ./part { Part, Run, Side, opposite }
+import ./part { Part, Run, Side, is_shortest_first, opposite }
 import ./rules {
   are_in_order, is_legal, is_line, line_unevenness, may_follow, page_unevenness, unevenness,
+  wins_tie,
 }
 
 // Where a line begins: at which barline, on which side, and below how many lines of its page.
@@ -36,6 +37,14 @@ pub fn most_even(part: Part) -> Layout? {
     }
   }
 
+  claim if result is some(best) {
+    every other: List<Line> {
+      if is_legal(part, other) and unevenness(part, other) == best.unevenness {
+        wins_tie(best.lines, other)
+      }
+    }
+  }
+
   choices = choose_everywhere(part)
   var place = Place { barline: 0, side: part.first_side, row: 0 }, lines = List<Line>()
   prove every other: List<Line> {
@@ -47,12 +56,23 @@ pub fn most_even(part: Part) -> Layout? {
   first = try choice_at(choices, place)
   loop {
     invariant is_place(part, place) and leads_to(part, lines, place)
+    invariant follows_table(choices, lines, place)
     invariant lookup(choices, place) is some(later)
       and first.unevenness == unevenness_before(part, lines, place) + later.unevenness
 
     choice = choice_at(choices, place) else panic("a choice only leads where there's another")
     lines.push(Line { place, run: choice.run })
-    place = choice.next else return Layout { lines, unevenness: first.unevenness }
+    place = choice.next else {
+      prove every other: List<Line> {
+        if is_legal(part, other) and unevenness(part, other) == first.unevenness {
+          wins_tie(lines, other)
+        }
+      } by {
+        table_wins_tie(part, choices, lines, other)
+      }
+
+      return Layout { lines, unevenness: first.unevenness }
+    }
   }
 }
 
@@ -109,7 +129,7 @@ fn choose_everywhere(part: Part) -> List<Choices> {
 // Tries each run at a place, given the choices at all later barlines. A tie goes to the candidate
 // that's tried last, which is the longer line, and then the fuller page.
 fn choose(part: Part, choices: [Choices], place: Place, runs: [Run]) -> Choice? {
-  proved require is_place(part, place)
+  proved require is_place(part, place) and is_shortest_first(runs)
   proved require every run in runs { is_line(part, place.barline, run) }
   proved require every run: Run {
     if is_line(part, place.barline, run) { runs.has(run) }
@@ -121,6 +141,10 @@ fn choose(part: Part, choices: [Choices], place: Place, runs: [Run]) -> Choice? 
   empty_rows = part.lines_per_page() - (place.row + 1)
   for index, run in runs {
     invariant is_sound(part, choices, place, best)
+    invariant if best is some(holder) {
+      every later in index..runs.size { holder.run.end < runs[later].end }
+    }
+
     invariant every tried in runs[..index] { beats(part, choices, place, best, tried) }
 
     line_cost = squared(part.printed_width(run) - run.width)

@@ -54,6 +54,12 @@ pub fn Part.widest_line(self) -> Int {
 // A run of measures that may be a line: the barline that it ends at, and its natural width.
 pub data Run { end: Size, width: Int }
 
+pub spec fn is_shortest_first(runs: [Run]) -> Bool {
+  every i in 0..runs.size {
+    every j in i + 1..runs.size { runs[i].end < runs[j].end }
+  }
+}
+
 // Lists the lines that may begin at a barline, shortest first. The part's last line needn't be
 // full.
 pub fn Part.runs_from(self, start: Size) -> List<Run> {
@@ -62,10 +68,13 @@ pub fn Part.runs_from(self, start: Size) -> List<Run> {
     if is_line(self, start, run) { result.has(run) }
   }
 
+  claim is_shortest_first(result)
+
   narrowest = @narrowest_line()
   widest = @widest_line()
   var runs = List<Run>(), width = 0
   for index in start..@measures.size {
+    invariant is_shortest_first(runs) and every run in runs { run.end <= index }
     invariant width == natural_width(self, start, index)
     invariant every run: Run {
       if is_line(self, start, run) and run.end <= index { runs.has(run) }

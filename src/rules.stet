@@ -81,6 +81,19 @@ pub spec fn unevenness(part: Part, lines: [Line]) -> Int {
     + line_unevenness(part, last.run)
 }
 
+// Where the two layouts first differ, `chosen` has the longer line, or else stays on its page.
+pub spec fn wins_tie(chosen: [Line], other: [Line]) -> Bool {
+  every i in 0..min(chosen.size, other.size) {
+    if chosen[..i] == other[..i] {
+      if chosen[i].place == other[i].place {
+        chosen[i].run.end >= other[i].run.end
+      } else {
+        chosen[i].place.row > 0 and other[i].place.row == 0
+      }
+    }
+  }
+}
+
 // The lemmas below are about what would hurt a player, in words that don't depend on those above.
 
 // No measure is lost or printed twice.

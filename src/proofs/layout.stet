@@ -38,9 +38,26 @@ spec fn is_no_worse(found: Choice?, other: Int?) -> Bool {
   found is some(choice) and choice.unevenness <= total
 }
 
+spec fn row_of(next: Place?) -> Int {
+  place = next else return 0
+  place.row
+}
+
+// The choice has a longer line than the other step, or the same line and at least as full a page.
+spec fn is_preferred(choice: Choice, run: Run, next: Place?) -> Bool {
+  choice.run.end > run.end or (choice.run.end == run.end and row_of(choice.next) >= row_of(next))
+}
+
+spec fn beats_step(found: Choice?, run: Run, next: Place?, via: Int?) -> Bool {
+  total = via else return true
+  found is some(choice)
+    and (choice.unevenness < total
+      or (choice.unevenness == total and is_preferred(choice, run, next)))
+}
+
 spec fn beats(part: Part, choices: [Choices], place: Place, found: Choice?, run: Run) -> Bool {
   every next: Place? {
-    is_no_worse(found, total_via(part, choices, place, run, next))
+    beats_step(found, run, next, total_via(part, choices, place, run, next))
   }
 }
 
@@ -120,4 +137,57 @@ proof fn first_beats_layout(part: Part, choices: [Choices], lines: [Line]) {
     lookup(choices, last.place),
     total_via(part, choices, last.place, last.run, none),
   )
+}
+
+// Where the line after line `index` begins, if `end` comes after the last of them.
+spec fn place_after(lines: [Line], index: Int, end: Place?) -> Place? {
+  line = lines.get(index + 1) else return end
+  line.place
+}
+
+// Each line is the table's choice at its place, and they lead to `end`.
+spec fn follows_table(choices: [Choices], lines: [Line], end: Place?) -> Bool {
+  every i in 0..lines.size {
+    lookup(choices, lines[i].place) is some(choice)
+      and choice.run == lines[i].run
+      and choice.next == place_after(lines, i, end)
+  }
+}
+
+// Following a legal layout for one more line, and then the table, is no worse than the whole
+// layout.
+proof fn detour_beats_layout(part: Part, choices: [Choices], lines: [Line], count: Int) {
+  require is_settled_from(part, choices, 0), is_legal(part, lines), 0 <= count < lines.size
+  decreases lines.size - count
+
+  spec line = lines[count]
+  spec via = total_via(part, choices, line.place, line.run, place_after(lines, count, none))
+  claim beats_step(lookup(choices, line.place), line.run, place_after(lines, count, none), via)
+  claim via is some(total)
+    and unevenness_before(part, lines[..count], line.place) + total <= unevenness(part, lines)
+
+  first_beats_detour(part, choices, lines, count)
+  if count + 1 < lines.size { detour_beats_layout(part, choices, lines, count + 1) }
+}
+
+// A layout that ties with the table's takes a best step at every place, and of those the table has
+// the preferred one.
+proof fn table_wins_tie(part: Part, choices: [Choices], chosen: [Line], other: [Line]) {
+  require is_settled_from(part, choices, 0), is_legal(part, chosen), is_legal(part, other)
+  require follows_table(choices, chosen, none)
+  require lookup(choices, other[0].place) is some(first)
+    and first.unevenness == unevenness(part, other)
+  claim wins_tie(chosen, other)
+
+  prove every i in 0..other.size {
+    lookup(choices, other[i].place) is some(choice)
+      and is_preferred(choice, other[i].run, place_after(other, i, none))
+  } by {
+    first_beats_detour(part, choices, other, i)
+    detour_beats_layout(part, choices, other, i)
+  }
+
+  prove every i in 1..min(chosen.size, other.size) {
+    if chosen[..i] == other[..i] { chosen[i - 1] == other[i - 1] }
+  }
 }
