@@ -1,5 +1,11 @@
 // Finds the passage that's in the way, in a part that has no layout.
-import ./part { Part, Side, opposite }
+part proofs/obstacle
+
+import ./obstacle_rules {
+  all_fit_before, is_first_too_wide, lines_can_finish, lines_can_reach, stops_the_lines,
+}
+import ./part { Part, Run, Side, opposite }
+import ./rules { can_squeeze, is_line, natural_width }
 
 pub type Obstacle =
   | too_wide(index: Size)  // This measure can't be squeezed onto a line.
@@ -20,6 +26,13 @@ pub data NoTurn {
 
 // Returns none if the part has a layout.
 pub fn find(part: Part) -> Obstacle? {
+  claim match result {
+    some(:too_wide(index)) => is_first_too_wide(part, index)
+    some(:no_line(passage)) =>
+      all_fit_before(part, part.measures.size) and stops_the_lines(part, passage)
+    else => all_fit_before(part, part.measures.size) and lines_can_finish(part, 0)
+  }
+
   widest = part.widest_line()
   if part.measures.find_where(measure => measure.width > widest) is some(index) {
     return :too_wide(index)
@@ -30,10 +43,23 @@ pub fn find(part: Part) -> Obstacle? {
   :no_turn(try find_no_turn(part, can_finish))
 }
 
+spec fn says_where_lines_can_finish(part: Part, can_finish: [Bool]) -> Bool {
+  can_finish.size == part.measures.size + 1
+    and every barline, can in can_finish { can == lines_can_finish(part, barline) }
+}
+
 // Says for each barline whether the music after it can be broken into lines, ignoring pages.
 fn where_lines_can_finish(part: Part) -> List<Bool> {
+  claim says_where_lines_can_finish(part, result)
+  claim never panics
+
   var can_finish = List.filled(part.measures.size + 1, true)
   for barline in reverse 0..part.measures.size {
+    invariant can_finish.size == part.measures.size + 1
+    invariant every later in barline..=part.measures.size {
+      can_finish[later] == lines_can_finish(part, later)
+    }
+
     can_finish[barline] = part.runs_from(barline).any(run => can_finish[run.end])
   }
 
@@ -41,21 +67,57 @@ fn where_lines_can_finish(part: Part) -> List<Bool> {
 }
 
 fn find_no_line(part: Part) -> NoLine {
+  proved require all_fit_before(part, part.measures.size) and not lines_can_finish(part, 0)
+  claim stops_the_lines(part, result)
+  claim never panics
+
   var is_reached = List.filled(part.measures.size + 1, false), start = 0
   is_reached[0] = true
   for barline in 0..part.measures.size {
+    invariant is_reached.size == part.measures.size + 1 and is_reached[0]
+    invariant every later in 1..=part.measures.size {
+      is_reached[later] == is_reached_from(part, barline, later)
+    }
+
+    invariant 0 <= start < part.measures.size and start <= barline and lines_can_reach(part, start)
+    invariant every later in start + 1..barline { not lines_can_reach(part, later) }
+
+    prove is_reached[barline] == lines_can_reach(part, barline)
     if not is_reached[barline] { continue }
     start = barline
-    for run in part.runs_from(barline) { is_reached[run.end] = true }
+    runs = part.runs_from(barline)
+    spec before = is_reached
+    for index, run in runs {
+      invariant is_reached.size == before.size
+      invariant every at in 0..before.size {
+        is_reached[at] == (before[at] or any done in runs[..index] { done.end == at })
+      }
+
+      is_reached[run.end] = true
+    }
+  }
+
+  proof stays_stuck(part, start)
+  prove not lines_can_reach(part, part.measures.size) by {
+    if lines_can_reach(part, part.measures.size) { stays_stuck(part, part.measures.size) }
+  }
+
+  prove every run: Run { not is_line(part, start, run) } by {
+    prove if is_line(part, start, run) { lines_can_reach(part, run.end) }
   }
 
   // The last line may be short, so the music that's left must be too much for one.
   var end = start, short_width = 0
   while short_width + part.measures[end].width <= part.widest_line() {
+    invariant start <= end < part.measures.size and short_width == natural_width(part, start, end)
+    invariant 0 <= short_width and can_squeeze(part, short_width)
+
     short_width += part.measures[end].width
     end += 1
+    prove not is_line(part, start, Run { end, width: short_width })
   }
 
+  prove not is_line(part, start, Run { end, width: short_width })
   NoLine { start, end: end + 1, short_width, long_width: short_width + part.measures[end].width }
 }
 
