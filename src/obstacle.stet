@@ -1,11 +1,16 @@
 // Finds the passage that's in the way, in a part that has no layout.
 part proofs/obstacle
 
+import ./layout { Line, Place }
 import ./obstacle_rules {
-  all_fit_before, is_first_too_wide, lines_can_finish, lines_can_reach, stops_the_lines,
+  is_in_the_way, names_longest_rest, names_stranded_rest, pages_can_reach, right_page_can_end,
+  stops_the_pages, all_fit_before, is_first_too_wide, lines_can_finish, lines_can_reach,
+  stops_the_lines,
 }
 import ./part { Part, Run, Side, opposite }
-import ./rules { can_squeeze, is_line, natural_width }
+import ./rules {
+  can_squeeze, has_layout, has_time_to_turn, is_legal, is_line, leads_to, may_follow, natural_width,
+}
 
 pub type Obstacle =
   | too_wide(index: Size)  // This measure can't be squeezed onto a line.
@@ -26,12 +31,9 @@ pub data NoTurn {
 
 // Returns none if the part has a layout.
 pub fn find(part: Part) -> Obstacle? {
-  claim match result {
-    some(:too_wide(index)) => is_first_too_wide(part, index)
-    some(:no_line(passage)) =>
-      all_fit_before(part, part.measures.size) and stops_the_lines(part, passage)
-    else => all_fit_before(part, part.measures.size) and lines_can_finish(part, 0)
-  }
+  claim if result is some(obstacle) { is_in_the_way(part, obstacle) } else { has_layout(part) }
+  claim never panics
+  claim terminates
 
   widest = part.widest_line()
   if part.measures.find_where(measure => measure.width > widest) is some(index) {
@@ -40,12 +42,7 @@ pub fn find(part: Part) -> Obstacle? {
 
   can_finish = where_lines_can_finish(part)
   if not can_finish[0] { return :no_line(find_no_line(part)) }
-  :no_turn(try find_no_turn(part, can_finish))
-}
-
-spec fn says_where_lines_can_finish(part: Part, can_finish: [Bool]) -> Bool {
-  can_finish.size == part.measures.size + 1
-    and every barline, can in can_finish { can == lines_can_finish(part, barline) }
+  :no_turn(find_no_turn(part, try where_right_pages_can_end(part, can_finish)))
 }
 
 // Says for each barline whether the music after it can be broken into lines, ignoring pages.
@@ -134,26 +131,92 @@ fn HighestRows.include(edit self, side: Side, row: Size) {
   highest = min(highest else row, row)
 }
 
-// Lays pages out from the start in every possible way. It skips the barlines that lines can't
-// finish from, since a turn at one of those would only hide the passage that needs a rest.
-fn find_no_turn(part: Part, can_finish: [Bool]) -> NoTurn? {
+// What's been found by laying pages out from the start, with an item for each barline but the last.
+data Survey { rows: List<HighestRows>, ends_right_page: List<Bool> }
+
+// Notes where the next line can begin, after one that goes at this place.
+fn Survey.add_line(edit self, part: Part, place: Place, run: Run) {
+  proved require is_sound(part, self) and pages_can_reach(part, place)
+  proved require place.row <= place.barline and is_line(part, place.barline, run)
+  proved require run.end < part.measures.size and lines_can_finish(part, run.end)
+  claim is_sound(part, self) and extends(self, old self, place.barline)
+  claim has_line(part, self, place, run.end)
+  claim never panics
+
+  proof reaches_on(part, place, run)
+  Place { side, row, .. } = place
+  if side == :right { @ends_right_page[run.end] = true }
+  if row + 1 < part.lines_per_page() { @rows[run.end].include(side, row + 1) }
+  if part.can_end_page(side, run.end) { @rows[run.end].include(opposite(side), 0) }
+}
+
+// Lays pages out from the start in every possible way, and returns none if one gets to the end. It
+// skips the barlines that lines can't finish from, since a turn at one of those would only hide the
+// passage that needs a rest.
+fn where_right_pages_can_end(part: Part, can_finish: [Bool]) -> List<Bool>? {
+  proved require says_where_lines_can_finish(part, can_finish)
+  claim (result is none) == has_layout(part)
+  claim if result is some(ends) { says_where_right_pages_can_end(part, ends) }
+  claim never panics
+
   size = part.measures.size
-  var rows = List.filled(size, HighestRows {}), ends_right_page = List.filled(size, false)
-  rows[0].include(part.first_side, 0)
+  var survey = Survey {
+    rows: List.filled(size, HighestRows {}),
+    ends_right_page: List.filled(size, false),
+  }
+
+  survey.rows[0].include(part.first_side, 0)
+  proof reaches_start(part)
   for barline in 0..size {
-    for run in part.runs_from(barline).filter(run => can_finish[run.end]) {
-      for side in Side.all {
-        row = rows[barline].on(side) else continue
-        if run.end == size { return none }
-        if side == :right { ends_right_page[run.end] = true }
-        if row + 1 < part.lines_per_page() { rows[run.end].include(side, row + 1) }
-        if part.can_end_page(side, run.end) { rows[run.end].include(opposite(side), 0) }
+    invariant is_sound(part, survey) and is_complete_before(part, survey, barline)
+
+    runs = part.runs_from(barline).filter(run => can_finish[run.end])
+    spec at_barline = survey
+    for sides_done, side in Side.all {
+      invariant is_sound(part, survey) and extends(survey, at_barline, barline)
+      invariant every done in Side.all[..sides_done] { has_lines_from(part, survey, barline, done) }
+
+      row = survey.rows[barline].on(side) else continue
+      place = Place { barline, side, row }
+      spec at_side = survey
+      for index, run in runs {
+        invariant is_sound(part, survey) and extends(survey, at_side, barline)
+        invariant every done in runs[..index] { has_line(part, survey, place, done.end) }
+
+        if run.end == size {
+          proof reaches_end(part, place, run)
+          return none
+        }
+
+        survey.add_line(part, place, run)
       }
     }
   }
 
+  proof survey_is_exact(part, survey)
+  survey.ends_right_page
+}
+
+fn find_no_turn(part: Part, ends_right_page: [Bool]) -> NoTurn {
+  proved require says_where_right_pages_can_end(part, ends_right_page)
+  proved require lines_can_finish(part, 0) and not has_layout(part)
+  claim stops_the_pages(part, result)
+  claim names_longest_rest(part, result) and names_stranded_rest(part, result)
+  claim never panics
+
   var last_turn = 0, blocked = List<Size>()
-  for barline in 1..size {
+  for barline in 1..part.measures.size {
+    invariant 0 <= last_turn < barline
+    invariant last_turn == 0 or (ends_right_page[last_turn] and has_time_to_turn(part, last_turn))
+    invariant every at in blocked { last_turn < at < barline and ends_right_page[at] }
+    invariant every at in last_turn + 1..barline {
+      if ends_right_page[at] { blocked.has(at) and not has_time_to_turn(part, at) }
+    }
+
+    invariant every i in 0..blocked.size {
+      every j in i + 1..blocked.size { blocked[i] < blocked[j] }
+    }
+
     if not ends_right_page[barline] { continue }
     if part.can_end_page(:right, barline) {
       last_turn = barline
@@ -163,13 +226,26 @@ fn find_no_turn(part: Part, can_finish: [Bool]) -> NoTurn? {
     }
   }
 
+  proof right_page_follows(part, last_turn)
   reach = blocked.last() else panic("pages that can't finish must stop at a turn")
   var longest_rest = reach, stranded: Size? = none
-  for barline in reverse blocked {
+  for index, barline in reverse blocked {
+    invariant blocked.has(longest_rest)
+      and every earlier in blocked[..index] { earlier <= longest_rest }
+    invariant every other in blocked[index..] {
+      part.rest_at(other) < part.rest_at(longest_rest)
+        or (part.rest_at(other) == part.rest_at(longest_rest) and other <= longest_rest)
+    }
+
     if part.rest_at(barline) > part.rest_at(longest_rest) { longest_rest = barline }
   }
 
   for barline in last_turn + 1..reach {
+    invariant if stranded is some(at) { last_turn < at < barline and has_time_to_turn(part, at) }
+    invariant every later in (stranded else last_turn) + 1..barline {
+      not has_time_to_turn(part, later)
+    }
+
     if part.can_end_page(:right, barline) { stranded = barline }
   }
 

@@ -1,7 +1,10 @@
 // What it means for a passage to be in the way, for the claims. None of this runs.
-import ./obstacle { NoLine }
+import ./layout { Line, Place }
+import ./obstacle { NoLine, NoTurn, Obstacle }
 import ./part { Part, Run }
-import ./rules { can_squeeze, can_stretch, is_line, natural_width }
+import ./rules {
+  can_squeeze, can_stretch, has_time_to_turn, is_legal, is_line, leads_to, natural_width,
+}
 
 // The music after the barline can be broken into lines, whatever pages they'd be on.
 pub spec fn lines_can_finish(part: Part, barline: Int) -> Bool {
@@ -46,4 +49,72 @@ pub spec fn stops_the_lines(part: Part, passage: NoLine) -> Bool {
     and passage.long_width == natural_width(part, passage.start, passage.end)
     and not can_stretch(part, passage.short_width)
     and not can_squeeze(part, passage.long_width)
+}
+
+// A line can begin at this place, with every rule kept before it.
+pub spec fn pages_can_reach(part: Part, place: Place) -> Bool {
+  any lines: List<Line> { leads_to(part, lines, place) }
+}
+
+// A right-hand page can end at the barline, with every rule kept before it, and with music left
+// that can be broken into lines. There may or may not be time to turn it.
+pub spec fn right_page_can_end(part: Part, barline: Int) -> Bool {
+  barline < part.measures.size and lines_can_finish(part, barline) and any line: Line {
+    line.place.side == :right
+      and pages_can_reach(part, line.place)
+      and is_line(part, line.place.barline, line.run)
+      and line.run.end == barline
+  }
+}
+
+pub spec fn rest_length(part: Part, barline: Int) -> Int {
+  measure = part.measures.get(barline - 1) else return 0
+  measure.rest_after
+}
+
+// The passage runs from the last turn that can be made to the last place where a right-hand page
+// can end, and no such page ends at a long enough rest after that turn.
+pub spec fn stops_the_pages(part: Part, passage: NoTurn) -> Bool {
+  NoTurn { last_turn, reach, .. } = passage
+  (last_turn == 0 or (right_page_can_end(part, last_turn) and has_time_to_turn(part, last_turn)))
+    and last_turn < reach
+    and right_page_can_end(part, reach)
+    and every later in last_turn + 1..part.measures.size {
+      if right_page_can_end(part, later) { later <= reach and not has_time_to_turn(part, later) }
+    }
+}
+
+// Of the places in the passage where a right-hand page can end, it names the one with the longest
+// rest, and the latest if there's a tie.
+pub spec fn names_longest_rest(part: Part, passage: NoTurn) -> Bool {
+  NoTurn { last_turn, reach, longest_rest, .. } = passage
+  longest = rest_length(part, longest_rest)
+  last_turn < longest_rest <= reach
+    and right_page_can_end(part, longest_rest)
+    and every other in last_turn + 1..=reach {
+      if right_page_can_end(part, other) {
+        rest_length(part, other) < longest
+          or (rest_length(part, other) == longest and other <= longest_rest)
+      }
+    }
+}
+
+// It names the passage's last rest that would be long enough, if there's one.
+pub spec fn names_stranded_rest(part: Part, passage: NoTurn) -> Bool {
+  NoTurn { last_turn, reach, stranded, .. } = passage
+  (if stranded is some(barline) {
+    last_turn < barline < reach and has_time_to_turn(part, barline)
+  }) and every later in (stranded else last_turn) + 1..=reach { not has_time_to_turn(part, later) }
+}
+
+// A measure that's too wide comes first, then a passage that makes no lines, and then the pages.
+pub spec fn is_in_the_way(part: Part, obstacle: Obstacle) -> Bool {
+  match obstacle {
+    :too_wide(index) => is_first_too_wide(part, index)
+    :no_line(passage) => all_fit_before(part, part.measures.size) and stops_the_lines(part, passage)
+    :no_turn(passage) => lines_can_finish(part, 0)
+      and stops_the_pages(part, passage)
+      and names_longest_rest(part, passage)
+      and names_stranded_rest(part, passage)
+  }
 }

@@ -60,6 +60,21 @@ pub spec fn is_legal(part: Part, lines: [Line]) -> Bool {
     and lines[lines.size - 1].run.end == part.measures.size
 }
 
+pub spec fn has_layout(part: Part) -> Bool {
+  any lines: List<Line> { is_legal(part, lines) }
+}
+
+// These lines are a legal beginning, and the next may go at `place`.
+pub spec fn leads_to(part: Part, lines: [Line], place: Place) -> Bool {
+  last =
+    lines.last() else return place.barline == 0 and place.side == part.first_side and place.row == 0
+  lines[0].place.barline == 0
+    and lines[0].place.side == part.first_side
+    and lines[0].place.row == 0
+    and are_in_order(part, lines)
+    and may_follow(part, last.place, last.run, place)
+}
+
 // The square of the width that a line gains or loses. A short last line isn't stretched.
 pub spec fn line_unevenness(part: Part, run: Run) -> Int {
   gap = part.page_width - run.width

@@ -89,17 +89,6 @@ proof fn stays_settled(
   claim is_settled(part, after, place, found)
 }
 
-// These lines are a legal beginning, and the next may go at `place`.
-spec fn leads_to(part: Part, lines: [Line], place: Place) -> Bool {
-  last =
-    lines.last() else return place.barline == 0 and place.side == part.first_side and place.row == 0
-  lines[0].place.barline == 0
-    and lines[0].place.side == part.first_side
-    and lines[0].place.row == 0
-    and are_in_order(part, lines)
-    and may_follow(part, last.place, last.run, place)
-}
-
 spec fn unevenness_before(part: Part, lines: [Line], place: Place) -> Int {
   last = lines.last() else return 0
   unevenness(part, lines) + page_unevenness(part, last.place, place)
