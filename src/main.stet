@@ -40,10 +40,8 @@ fn main() -> u8 {
     return give_up(:bad_input, "{at_line}{bad.message}")
   }
 
-  found = layout.most_even(part) else {
-    cause = obstacle.find(part) else panic("a part with no layout has an obstacle")
-    return give_up(:no_layout, report.describe_obstacle(part, cause))
-  }
+  found = layout.most_even(part)
+    else return give_up(:no_layout, report.describe_obstacle(part, obstacle.explain(part)))
 
   io.with_stdout(add => add(report.describe_layout(part, found))) catch e {
     return give_up(:output_lost, "the output is incomplete: {e}")

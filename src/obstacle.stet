@@ -29,12 +29,23 @@ pub data NoTurn {
   stranded: Size?,     // a rest between those that's long enough, but where no such page can end
 }
 
+// Every caller has to prove that the part has no layout.
+pub fn explain(part: Part) -> Obstacle {
+  proved require not has_layout(part)
+  claim is_in_the_way(part, result)
+  claim never panics
+
+  find(part) else panic("a part with no layout has an obstacle")
+}
+
 // Returns none if the part has a layout.
 pub fn find(part: Part) -> Obstacle? {
-  claim if result is some(obstacle) { is_in_the_way(part, obstacle) } else { has_layout(part) }
+  claim (result is none) == has_layout(part)
+  claim if result is some(obstacle) { is_in_the_way(part, obstacle) }
   claim never panics
   claim terminates
 
+  proof layout_needs_lines(part)
   widest = part.widest_line()
   if part.measures.find_where(measure => measure.width > widest) is some(index) {
     return :too_wide(index)

@@ -246,3 +246,38 @@ proof fn right_page_follows(part: Part, turn: Size) {
     right_page_follows_place(part, next)
   }
 }
+
+// From any line of a legal layout on, lines can finish, and so no measure is too wide.
+proof fn lines_finish_from(part: Part, lines: [Line], index: Int) {
+  require is_legal(part, lines), 0 <= index < lines.size
+  decreases lines.size - index
+
+  spec line = lines[index]
+  claim lines_can_finish(part, line.place.barline)
+  claim every i in line.place.barline..part.measures.size {
+    can_squeeze(part, part.measures[i].width)
+  }
+
+  if index + 1 < lines.size { lines_finish_from(part, lines, index + 1) }
+  prove is_line(part, line.place.barline, line.run) and lines_can_finish(part, line.run.end)
+  prove every i in line.place.barline..line.run.end {
+    can_squeeze(part, part.measures[i].width)
+  } by {
+    prove part.measures[i].width <= line.run.width
+    mul_monotonic(part.measures[i].width, line.run.width, 100_000 - part.squeeze)
+  }
+}
+
+proof fn layout_needs_lines(part: Part) {
+  claim if has_layout(part) {
+    lines_can_finish(part, 0) and all_fit_before(part, part.measures.size)
+  }
+
+  prove every lines: List<Line> {
+    if is_legal(part, lines) {
+      lines_can_finish(part, 0) and all_fit_before(part, part.measures.size)
+    }
+  } by {
+    lines_finish_from(part, lines, 0)
+  }
+}
