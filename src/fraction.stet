@@ -1,21 +1,32 @@
 // Exact fractions, for beats and seconds. Three beats at a tempo of 180 have to come to exactly one
 // second, however they're divided, or rounding would decide whether a page can turn.
 import big { Nat }
+import ./ratio { Ratio }
 
 // It needn't be in lowest terms, so compare with `equals`.
 pub type Fraction { numerator: Nat, denominator: Nat }
+  claim @denominator.value() > 0
+
+pub spec fn Fraction.value(self) -> Ratio {
+  claim result.numerator >= 0 and result.denominator > 0
+
+  Ratio { numerator: @numerator.value(), denominator: @denominator.value() }
+}
 
 pub fn Fraction.new(numerator: Size, denominator: Size = 1) -> Fraction {
   require denominator > 0
+  claim result.value() == Ratio { numerator, denominator }
 
   Fraction { numerator: Nat.from_u64(u64(numerator)), denominator: Nat.from_u64(u64(denominator)) }
 }
 
 // Adds over the least common denominator, so that a long sum stays small.
 pub fn Fraction.plus(self, other: Fraction) -> Fraction {
+  claim result.value().equals(@value().plus(other.value()))
+
   common = @denominator.gcd(other.denominator)
-  own_scale = divide(other.denominator, common)
-  other_scale = divide(@denominator, common)
+  own_scale = cancel(other.denominator, common)
+  other_scale = cancel(@denominator, common)
   Fraction {
     numerator: @numerator.mul(own_scale).add(other.numerator.mul(other_scale)),
     denominator: @denominator.mul(own_scale),
@@ -23,6 +34,8 @@ pub fn Fraction.plus(self, other: Fraction) -> Fraction {
 }
 
 pub fn Fraction.times(self, other: Fraction) -> Fraction {
+  claim result.value() == @value().times(other.value())
+
   Fraction {
     numerator: @numerator.mul(other.numerator),
     denominator: @denominator.mul(other.denominator),
@@ -30,20 +43,31 @@ pub fn Fraction.times(self, other: Fraction) -> Fraction {
 }
 
 pub fn Fraction.equals(self, other: Fraction) -> Bool {
-  @numerator.mul(other.denominator) == other.numerator.mul(@denominator)
+  claim result == @value().equals(other.value())
+
+  @numerator.mul(other.denominator).compare(other.numerator.mul(@denominator)) == 0
 }
 
-pub fn Fraction.floor(self) -> Nat { divide(@numerator, @denominator) }
+pub fn Fraction.floor(self) -> Nat {
+  claim @value().rounds_down_to(result.value())
+
+  division = @numerator.div_rem(@denominator) else panic("a denominator is never zero")
+  division.quotient
+}
 
 // Writes it in lowest terms, as "3" or "7/2".
 pub fn Fraction.text(self) -> Text {
   common = @numerator.gcd(@denominator)
-  numerator = divide(@numerator, common)
-  if common == @denominator { "{numerator}" } else { "{numerator}/{divide(@denominator, common)}" }
+  numerator = cancel(@numerator, common)
+  if common == @denominator { "{numerator}" } else { "{numerator}/{cancel(@denominator, common)}" }
 }
 
-fn divide(dividend: Nat, divisor: Nat) -> Nat {
-  division = dividend.div_rem(divisor) else panic("a denominator is never zero")
+// The library's `gcd` isn't proved, so this checks that its answer really is a factor.
+fn cancel(number: Nat, factor: Nat) -> Nat {
+  claim factor.value() > 0 and result.value() * factor.value() == number.value()
+
+  division = number.div_rem(factor) else panic("a common factor is never zero")
+  if not division.remainder.is_zero() { panic("a common factor leaves no remainder") }
   division.quotient
 }
 
