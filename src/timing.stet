@@ -1,5 +1,11 @@
 // Works out how long the player is silent at each barline.
+part proofs/timing
+
 import ./fraction { Fraction }
+import ./ratio { Ratio, equality_is_transitive, equals_have_equal_sums, equals_round_alike }
+import ./silence {
+  Sound, duration, is_rest_at, is_silent, silence_at, silence_end, silence_start, sounds_before,
+}
 
 // In thousandths of a beat per minute.
 pub type Tempo = Int where 1 <= it < 1_000_000_000
@@ -11,28 +17,81 @@ pub data Span { beats: Fraction, tempo: Tempo, is_rest: Bool }
 // the rounding never changes whether a rest is long enough.
 pub type Milliseconds = i128
 
-fn Span.milliseconds(self) -> Fraction { @beats.times(Fraction(60_000_000, @tempo)) }
+pub spec fn Span.sound(self) -> Sound {
+  Sound { beats: @beats.value(), tempo: @tempo, is_rest: @is_rest }
+}
+
+pub spec fn as_sounds(spans: [Span]) -> List<Sound> { spans.map(span => span.sound()) }
+
+fn Span.milliseconds(self) -> Fraction {
+  claim result.value() == @sound().milliseconds()
+
+  @beats.times(Fraction(60_000_000, @tempo))
+}
 
 // Returns, for each measure, the length of the unbroken silence that touches its closing barline.
 // That silence may run through any number of measures before the barline and after it.
 pub fn rests_after(measures: [List<Span>]) -> List<Milliseconds> {
+  spec music = measures.map(spans => as_sounds(spans))
+  claim result.size == measures.size
+  claim every index, rest in result { silence_at(music, index + 1).rounds_down_to(rest) }
+
+  // The silence so far is the sounds from `start` to `end`.
+  spec sounds = sounds_before(music, music.size)
+  spec var start = 0
+  spec var end = 0
   var rests = List<Milliseconds>(), silence = Fraction(0)
   for barlines_passed, spans in measures {
-    for span in spans {
+    invariant end == sounds_before(music, barlines_passed).size
+    invariant is_timed(music, rests, barlines_passed, start, end)
+    invariant is_silent(sounds, start, end) and not is_rest_at(sounds, start - 1)
+    invariant silence.value().equals(duration(sounds, start, end))
+
+    proof measure_is_in_place(music, barlines_passed)
+    for index, span in spans {
+      invariant end == sounds_before(music, barlines_passed).size + index
+      invariant is_timed(music, rests, barlines_passed, start, end)
+      invariant is_silent(sounds, start, end) and not is_rest_at(sounds, start - 1)
+      invariant silence.value().equals(duration(sounds, start, end))
+
+      prove music[barlines_passed][index] == span.sound()
+      prove sounds[end] == span.sound()
       if span.is_rest {
+        spec before = silence.value()
         silence = silence.plus(span.milliseconds())
+        proof equals_have_equal_sums(
+          before,
+          duration(sounds, start, end),
+          span.sound().milliseconds(),
+        )
+        proof equality_is_transitive(
+          silence.value(),
+          before.plus(span.sound().milliseconds()),
+          duration(sounds, start, end + 1),
+        )
       } else {
         // A note ends the silence, which belongs to every barline since the last note.
+        proof silence_is_shared(music, start, end)
         rests.grow_to(barlines_passed, round_down(silence))
         silence = Fraction(0)
+        spec start = end + 1
       }
+
+      spec end += 1
     }
   }
 
+  proof silence_is_shared(music, start, end)
   rests.grow_to(measures.size, round_down(silence))
   rests
 }
 
 fn round_down(silence: Fraction) -> Milliseconds {
+  claim every exact: Ratio {
+    if silence.value().equals(exact) { exact.rounds_down_to(result) }
+  } by {
+    equals_round_alike(silence.value(), exact, result)
+  }
+
   silence.floor().to_integer().to_i128() else panic("no file that fits in memory rests this long")
 }

@@ -1,0 +1,71 @@
+// Why one pass through the music gives the silence at every barline.
+part of timing
+
+// The first barlines have their rests. Those after them, up to `passed`, are inside the
+// silence that goes from `start` to `end`.
+spec fn is_timed(
+  music: [List<Sound>],
+  rests: [Milliseconds],
+  passed: Int,
+  start: Int,
+  end: Int,
+) -> Bool {
+  rests.size <= passed
+    and (every i, rest in rests { silence_at(music, i + 1).rounds_down_to(rest) })
+    and every barline in rests.size + 1..=passed {
+      start <= sounds_before(music, barline).size <= end
+    }
+}
+
+proof fn is_prefix(music: [List<Sound>], count: Int, later: Int) {
+  require 0 <= count <= later <= music.size
+  decreases later
+  claim sounds_before(music, count).is_prefix_of(sounds_before(music, later))
+
+  if count < later { is_prefix(music, count, later - 1) }
+}
+
+// Where a measure's sounds are among all the sounds.
+proof fn measure_is_in_place(music: [List<Sound>], index: Int) {
+  require 0 <= index < music.size
+
+  spec sounds = sounds_before(music, music.size)
+  spec start = sounds_before(music, index).size
+  claim sounds_before(music, index + 1).size == start + music[index].size <= sounds.size
+  claim every i, sound in music[index] { sounds[start + i] == sound }
+
+  is_prefix(music, index + 1, music.size)
+}
+
+proof fn finds_start(sounds: [Sound], start: Int, at: Int) {
+  require is_silent(sounds, start, at), not is_rest_at(sounds, start - 1)
+  decreases at
+  claim silence_start(sounds, at) == start
+
+  if start < at { finds_start(sounds, start, at - 1) }
+}
+
+proof fn finds_end(sounds: [Sound], at: Int, end: Int) {
+  require is_silent(sounds, at, end), not is_rest_at(sounds, end)
+  decreases end - at
+  claim silence_end(sounds, at) == end
+
+  if at < end { finds_end(sounds, at + 1, end) }
+}
+
+// Every barline inside a whole silence gets all of it.
+proof fn silence_is_shared(music: [List<Sound>], start: Int, end: Int) {
+  spec sounds = sounds_before(music, music.size)
+
+  require is_silent(sounds, start, end)
+  require not is_rest_at(sounds, start - 1), not is_rest_at(sounds, end)
+
+  claim every barline in 0..=music.size {
+    if start <= sounds_before(music, barline).size <= end {
+      silence_at(music, barline) == duration(sounds, start, end)
+    }
+  } by {
+    finds_start(sounds, start, sounds_before(music, barline).size)
+    finds_end(sounds, sounds_before(music, barline).size, end)
+  }
+}
