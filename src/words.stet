@@ -1,6 +1,7 @@
 // Reads the words and numbers on one line of a part file. A range is checked here, once.
 import printf
 import ./fraction { Fraction }
+import ./notation { beats_of, percentage_of, thousandths_of, whole_of, words_of }
 
 pub data Mistake { message: Text }
 
@@ -12,14 +13,32 @@ type Number = Decimal(3)
 
 const number_rule = "below 1000000, with at most 3 decimal places"
 
-pub type Words { words: List<Str>, taken: Size = 0 }
+pub type Words { pub readonly words: List<Str>, pub readonly taken: Size = 0 }
+  claim @taken <= @words.size
+
+// These are the same words, and `count` more of them have been taken.
+pub spec fn Words.is_past(self, before: Words, count: Int) -> Bool {
+  @words == before.words and @taken == before.taken + count
+}
+
+pub spec fn Words.last_taken(self) -> [u8] {
+  if 0 < @taken <= @words.size { @words[@taken - 1] } else { [] }
+}
 
 pub fn Words.new(line: Str) -> Words {
+  claim result.words == words_of(line) and result.taken == 0
+
   (before_comment, _) = line.cut('#')
   Words { words: before_comment.words().list() }
 }
 
 pub fn Words.next(edit self) -> Text? {
+  claim if result is some(word) {
+    @is_past(old self, 1) and word == @last_taken()
+  } else {
+    @is_past(old self, 0) and @taken == @words.size
+  }
+
   word = try @words.get(@taken)
   @taken += 1
   word
@@ -37,23 +56,39 @@ pub fn Words.read<T: Owned>(edit self, wanted: Str, parse: fn(Str) -> T?) -> T {
 }
 
 pub fn Words.keyword(edit self, keyword: Str) {
+  claim if succeeds { @is_past(old self, 1) and @last_taken() == keyword }
+
   word = @next()
   if word != keyword { fail expected("\"{keyword}\"", word) }
 }
 
 pub fn Words.finish(edit self) {
+  claim succeeds == (old @taken == @words.size)
+
   if @next() is some(word) { fail expected("the end of the line", word) }
 }
 
 pub fn Words.number(edit self, what: Str) -> Thousandths {
+  claim if succeeds {
+    @is_past(old self, 1) and result == thousandths_of(@last_taken())
+  }
+
   @read("{what} (0 or more, {number_rule})", word => parse_thousandths(word))
 }
 
 pub fn Words.positive(edit self, what: Str) -> Positive {
+  claim if succeeds {
+    @is_past(old self, 1) and result == thousandths_of(@last_taken())
+  }
+
   @read("{what} (above 0, {number_rule})", word => Positive.of(try parse_thousandths(word)))
 }
 
 pub fn Words.percentage(edit self) -> Thousandths {
+  claim if succeeds {
+    @is_past(old self, 1) and result == percentage_of(@last_taken())
+  }
+
   @read(
     "a percentage such as 12.5% (0 or more, {number_rule})",
     word => parse_thousandths(try word.strip_suffix("%")),
@@ -61,10 +96,16 @@ pub fn Words.percentage(edit self) -> Thousandths {
 }
 
 pub fn Words.whole(edit self, what: Str, least: Whole) -> Whole {
+  claim if succeeds { @is_past(old self, 1) and result == whole_of(@last_taken()) }
+
   @read("{what} (a whole number from {least} to 999999)", word => parse_whole(word, least))
 }
 
 pub fn Words.beats(edit self) -> Fraction {
+  claim if succeeds {
+    @is_past(old self, 1) and result.value() == beats_of(@last_taken())
+  }
+
   @read("a number of beats such as 2, 1.5 or 2/3", word => parse_beats(word))
 }
 
