@@ -1,6 +1,8 @@
-// What the words of a part file mean, for the claims. It follows README.md, and gives a meaning of
+// What a part file says, for the claims. It follows README.md, and gives a meaning of
 // no interest to a file that has a mistake. None of this runs.
+import ./part { Part, Side }
 import ./ratio { Ratio }
+import ./silence { Sound, silence_at }
 
 type Number = Decimal(3)
 
@@ -8,7 +10,7 @@ type Number = Decimal(3)
 pub spec fn words_of(line: [u8]) -> List<List<u8>> { line.cut('#').0.word_list() }
 
 pub spec fn thousandths_of(word: [u8]) -> Int {
-  if not is_utf8(word) { return 0 }
+  if word.size > Size.max_items() or not is_utf8(word) { return 0 }
   number = Number.read(word) else return 0
   number.units
 }
@@ -25,4 +27,109 @@ pub spec fn beats_of(word: [u8]) -> Ratio {
   } else {
     Ratio { numerator: thousandths_of(word), denominator: 1000 }
   }
+}
+
+// What the file has said so far. `beats` and `tempo` are the ones in force.
+pub spec data Score {
+  page_width: Int = 0,
+  page_height: Int = 0,
+  line_height: Int = 0,
+  stretch: Int = 0,
+  squeeze: Int = 0,
+  turn_time: Int = 0,
+  first_side: Side = :right,
+  beats: Ratio = Ratio { numerator: 0, denominator: 1 },
+  tempo: Int = 0,
+  widths: List<Int> = [],
+  measures: List<List<Sound>> = [],
+}
+
+pub spec fn word_at(words: [List<u8>], index: Int) -> [u8] { words.get(index) else [] }
+
+// After its width, a measure's words come in pairs. This is the tempo in force at word `end`: the
+// last one that the measure has given, or else the one that it began with.
+pub spec fn tempo_at(words: [List<u8>], end: Int, opening_tempo: Int) -> Int {
+  decreases end
+
+  if end <= 2 { return opening_tempo }
+  if word_at(words, end - 2) == "tempo" { return thousandths_of(word_at(words, end - 1)) }
+  tempo_at(words, end - 2, opening_tempo)
+}
+
+// What a measure plays and rests before word `end`, each at the tempo in force where it's written.
+pub spec fn sounds_of(words: [List<u8>], end: Int, opening_tempo: Int) -> List<Sound> {
+  decreases end
+
+  if end <= 2 { return [] }
+  earlier = sounds_of(words, end - 2, opening_tempo)
+  keyword = word_at(words, end - 2)
+  if keyword == "tempo" { return earlier }
+
+  beats = beats_of(word_at(words, end - 1))
+  tempo = tempo_at(words, end - 2, opening_tempo)
+  earlier + [Sound { beats, tempo, is_rest: keyword == "rest" }]
+}
+
+pub spec fn Score.with_measure(self, words: [List<u8>]) -> Score {
+  Score {
+    ..self,
+    tempo: tempo_at(words, words.size, @tempo),
+    widths: @widths + [thousandths_of(word_at(words, 1))],
+    measures: @measures + [sounds_of(words, words.size, @tempo)],
+  }
+}
+
+pub spec fn Score.with_multirest(self, words: [List<u8>]) -> Score {
+  count = Ratio { numerator: whole_of(word_at(words, 3)), denominator: 1 }
+  Score {
+    ..self,
+    widths: @widths + [thousandths_of(word_at(words, 1))],
+    measures: @measures + [[Sound { beats: @beats.times(count), tempo: @tempo, is_rest: true }]],
+  }
+}
+
+pub spec fn Score.with_line(self, words: [List<u8>]) -> Score {
+  value = word_at(words, 1)
+  match word_at(words, 0) {
+    "page" => Score {
+      ..self,
+      page_width: thousandths_of(value),
+      page_height: thousandths_of(word_at(words, 3)),
+    }
+    "line-height" => Score { ..self, line_height: thousandths_of(value) }
+    "stretch" => Score { ..self, stretch: percentage_of(value) }
+    "squeeze" => Score { ..self, squeeze: percentage_of(value) }
+    "turn" => Score { ..self, turn_time: thousandths_of(value) }
+    "first-page" => Score { ..self, first_side: if value == "left" { :left } else { :right } }
+    "beats" => Score { ..self, beats: beats_of(value) }
+    "tempo" => Score { ..self, tempo: thousandths_of(value) }
+    "measure" => @with_measure(words)
+    "multirest" => @with_multirest(words)
+    else => self
+  }
+}
+
+// What the first `count` lines say.
+pub spec fn score_of(lines: [List<u8>], count: Int) -> Score {
+  decreases count
+
+  line = lines.get(count - 1) else return Score {}
+  score_of(lines, count - 1).with_line(words_of(line))
+}
+
+// The part has the score's settings and measures, and each rest is the silence at its barline,
+// rounded down to a millisecond. This says nothing about how measures are numbered.
+pub spec fn Score.describes(self, part: Part) -> Bool {
+  part.page_width == @page_width
+    and part.page_height == @page_height
+    and part.line_height == @line_height
+    and part.stretch == @stretch
+    and part.squeeze == @squeeze
+    and part.turn_time == @turn_time
+    and part.first_side == @first_side
+    and part.measures.size == @widths.size
+    and every index, measure in part.measures {
+      measure.width == @widths[index]
+        and silence_at(@measures, index + 1).rounds_down_to(measure.rest_after)
+    }
 }

@@ -1,7 +1,11 @@
 // Reads a part file. README.md describes the format.
+part proofs/reader
+
 import ./fraction { Fraction }
+import ./notation { Score, score_of, sounds_of, tempo_at, words_of }
 import ./part { Label, Length, Measure, Part, Side, Squeeze, Stretch }
-import ./timing { Span, Tempo }
+import ./ratio { Ratio }
+import ./timing { Span, Tempo, as_sounds }
 import ./words { Mistake, Words, expected }
 
 // A mistake has no line if it's in the file as a whole.
@@ -24,8 +28,12 @@ data Draft {
 data WrittenMeasure { width: Length, spans: List<Span>, label: Label }
 
 pub fn read_part(text: Str) -> Part {
+  claim if succeeds { score_of(text.lines(), text.lines().size).describes(result) }
+
   var draft = Draft {}
   for index, line in text.lines() {
+    invariant draft.score() == score_of(text.lines(), index)
+
     draft.read_line(line, index + 1) catch mistake {
       fail BadFile { line: index + 1, message: mistake.message }
     }
@@ -35,6 +43,8 @@ pub fn read_part(text: Str) -> Part {
 }
 
 fn Draft.read_line(edit self, line: Str, file_line: Int) {
+  claim if succeeds { @score() == (old self).score().with_line(words_of(line)) }
+
   var words = Words(line)
   keyword = words.next() else return
   match keyword {
@@ -81,9 +91,21 @@ fn read_side(edit words: Words) -> Side {
 fn read_tempo(edit words: Words) -> Tempo { words.positive("a tempo in beats per minute") }
 
 fn Draft.read_measure(edit self, edit words: Words, file_line: Int) {
+  proved require words.taken == 1
+  claim if succeeds {
+    @score() == (old self).score().with_measure((old words).words)
+  }
+
+  spec opening = self
+  spec written = words.words
   width = words.positive("a width in millimeters")
   var spans = List<Span>(), total = Fraction(0)
   while words.next() is some(word) {
+    invariant words.words == written and words.taken >= 2
+    invariant self == Draft { ..opening, tempo: @tempo }
+    invariant @score().tempo == tempo_at(written, words.taken, opening.score().tempo)
+    invariant as_sounds(spans) == sounds_of(written, words.taken, opening.score().tempo)
+
     match word {
       "tempo" => @tempo = read_tempo(edit words)
       "play" | "rest" => {
@@ -107,6 +129,11 @@ fn Draft.read_measure(edit self, edit words: Words, file_line: Int) {
 }
 
 fn Draft.read_multirest(edit self, edit words: Words, file_line: Int) {
+  proved require words.taken == 1
+  claim if succeeds {
+    @score() == (old self).score().with_multirest((old words).words)
+  }
+
   width = words.positive("a width in millimeters")
   words.keyword("measures")
   count = words.whole("how many measures the rest lasts", least: 1)
@@ -129,6 +156,8 @@ fn Draft.tempo_in_force(self) -> Tempo {
 }
 
 fn Draft.finish(self) -> Part {
+  claim if succeeds { @score().describes(result) }
+
   (page_width, page_height) = @page else fail missing("page 180 x 250")
   line_height = @line_height else fail missing("line-height 25")
   stretch = @stretch else fail missing("stretch 30%")

@@ -1,0 +1,22 @@
+// A draft, in the terms that say what a file means.
+part of reader
+
+spec fn Draft.score(self) -> Score {
+  Score {
+    page_width: if @page is some((width, _)) { width } else { 0 },
+    page_height: if @page is some((_, height)) { height } else { 0 },
+    line_height: @line_height else 0,
+    stretch: @stretch else 0,
+    squeeze: @squeeze else 0,
+    turn_time: @turn_time else 0,
+    first_side: @first_side else :right,
+    beats: if @beats is some(beats) {
+      beats.value()
+    } else {
+      Ratio { numerator: 0, denominator: 1 }
+    },
+    tempo: @tempo else 0,
+    widths: @measures.map(measure => Int(measure.width)),
+    measures: @measures.map(measure => as_sounds(measure.spans)),
+  }
+}
