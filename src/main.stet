@@ -2,9 +2,12 @@
 import cli
 import io
 import ./layout
+import ./notation { score_of, turns_only_in_silence }
 import ./obstacle
+import ./obstacle_rules { is_in_the_way }
 import ./reader
 import ./report
+import ./rules { has_layout }
 
 const program = "pageturn"
 
@@ -29,6 +32,25 @@ fn give_up(failure: Failure, message: Str) -> u8 {
 }
 
 fn main() -> u8 {
+  // The plan is the search's answer for the part that was read, and each of its turns is in a
+  // silence that the text itself makes long enough.
+  claim before report.describe_layout(part, found) {
+    any layout.most_even(searched) returned answer { searched == part and answer == found }
+  }
+
+  claim before report.describe_layout(part, found) {
+    any reader.read_part(text) returned written {
+      written == part
+        and turns_only_in_silence(score_of(text.lines(), text.lines().size), found.lines)
+    }
+  }
+
+  claim before report.describe_obstacle(part, cause) {
+    any reader.read_part(_) returned written {
+      written == part and not has_layout(part) and is_in_the_way(part, cause)
+    }
+  }
+
   options = cli.read<Options>(program) catch e { return cli.report(e) }
   input = io.reader_or_stdin(options.file.path()).read_all() catch e {
     return give_up(:bad_input, "{e}")

@@ -1,7 +1,9 @@
 // What a part file says, for the claims. It follows README.md, and gives a meaning of
 // no interest to a file that has a mistake. None of this runs.
+import ./layout { Line }
 import ./part { Part, Side }
 import ./ratio { Ratio }
+import ./rules { has_time_to_turn }
 import ./silence { Sound, silence_at }
 
 type Number = Decimal(3)
@@ -132,4 +134,21 @@ pub spec fn Score.describes(self, part: Part) -> Bool {
       measure.width == @widths[index]
         and silence_at(@measures, index + 1).rounds_down_to(measure.rest_after)
     }
+}
+
+// Wherever a new page follows a right-hand one, the player is silent for as long as they need.
+pub spec fn turns_only_in_silence(score: Score, lines: [Line]) -> Bool {
+  every i in 1..lines.size {
+    if lines[i - 1].place.side == :right and lines[i].place.row == 0 {
+      silence_at(score.measures, lines[i].place.barline).is_at_least(score.turn_time)
+    }
+  }
+}
+
+// Rounding never decides a turn: the planner has time for one just where the file's exact silence
+// is as long as the player needs, or longer.
+pub proof fn rounding_decides_no_turn(score: Score, part: Part, barline: Int) {
+  require score.describes(part), 1 <= barline <= part.measures.size
+  claim has_time_to_turn(part, barline)
+    == silence_at(score.measures, barline).is_at_least(score.turn_time)
 }
