@@ -45,6 +45,10 @@ pub fn most_even(part: Part) -> Layout? {
     }
   }
 
+  // The sum in `going_on` could only overflow after billions of lines.
+  claim never panics except [going_on]
+  claim terminates
+
   choices = choose_everywhere(part)
   var place = Place { barline: 0, side: part.first_side, row: 0 }, lines = List<Line>()
   prove every other: List<Line> {
@@ -55,6 +59,7 @@ pub fn most_even(part: Part) -> Layout? {
 
   first = try choice_at(choices, place)
   loop {
+    decreases part.measures.size - place.barline
     invariant is_place(part, place) and leads_to(part, lines, place)
     invariant follows_table(choices, lines, place)
     invariant lookup(choices, place) is some(later)
@@ -77,6 +82,7 @@ pub fn most_even(part: Part) -> Layout? {
 }
 
 fn choice_at(choices: [Choices], place: Place) -> Choice? {
+  proved require has_entry(choices, place)
   claim result == lookup(choices, place)
 
   match place.side {
@@ -86,11 +92,12 @@ fn choice_at(choices: [Choices], place: Place) -> Choice? {
 }
 
 fn choose_everywhere(part: Part) -> List<Choices> {
-  claim is_settled_from(part, result, 0)
+  claim is_settled_from(part, result, 0) and is_filled_from(part, result, 0)
 
   var choices = List.filled(part.measures.size, Choices {})
   for barline in reverse 0..part.measures.size {
     invariant choices.size == part.measures.size and is_settled_from(part, choices, barline)
+    invariant is_filled_from(part, choices, barline)
 
     runs = part.runs_from(barline)
     var here = Choices {}
@@ -130,6 +137,7 @@ fn choose_everywhere(part: Part) -> List<Choices> {
 // that's tried last, which is the longer line, and then the fuller page.
 fn choose(part: Part, choices: [Choices], place: Place, runs: [Run]) -> Choice? {
   proved require is_place(part, place) and is_shortest_first(runs)
+  proved require is_filled_from(part, choices, place.barline + 1)
   proved require every run in runs { is_line(part, place.barline, run) }
   proved require every run: Run {
     if is_line(part, place.barline, run) { runs.has(run) }
@@ -169,6 +177,8 @@ fn choose(part: Part, choices: [Choices], place: Place, runs: [Run]) -> Choice? 
 }
 
 fn going_on(choices: [Choices], run: Run, next: Place, cost: Unevenness) -> Choice? {
+  proved require has_entry(choices, next)
+
   later = try choice_at(choices, next)
   Choice { run, next, unevenness: cost + later.unevenness }
 }

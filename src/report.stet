@@ -2,9 +2,14 @@
 import unicode
 import ./layout { Layout, Line }
 import ./obstacle { NoLine, NoTurn, Obstacle }
+import ./obstacle_rules { is_in_the_way }
 import ./part { Part }
+import ./rules { is_legal }
 
 pub fn describe_layout(part: Part, layout: Layout) -> Text {
+  proved require is_legal(part, layout.lines)
+  claim never panics
+
   var text = "", rows = List<List<Text>>(), pages = 0, turns = 0
   for index, line in layout.lines {
     rows.push(["  {name_measures(part, line.place.barline, line.run.end)}", spacing(part, line)])
@@ -31,6 +36,9 @@ pub fn describe_layout(part: Part, layout: Layout) -> Text {
 
 // The first line names the passage, and the others say why it's in the way.
 pub fn describe_obstacle(part: Part, found: Obstacle) -> Text {
+  proved require is_in_the_way(part, found)
+  claim never panics
+
   lines = match found {
     :too_wide(index) => explain_too_wide(part, index)
     :no_line(passage) => explain_no_line(part, passage)

@@ -14,6 +14,16 @@ spec fn lookup(choices: [Choices], place: Place) -> Choice? {
   try (if place.side == :left { here.left.get(place.row) } else { here.right.get(place.row) })
 }
 
+spec fn has_entry(choices: [Choices], place: Place) -> Bool {
+  choices.get(place.barline) is some(here) and place.row < min(here.left.size, here.right.size)
+}
+
+spec fn is_filled_from(part: Part, choices: [Choices], start: Int) -> Bool {
+  every place: Place {
+    if is_place(part, place) and place.barline >= start { has_entry(choices, place) }
+  }
+}
+
 // The unevenness from a place to the end, if this run goes there and the table is followed from
 // `next`. It's none if that breaks a rule or leads nowhere.
 spec fn total_via(part: Part, choices: [Choices], place: Place, run: Run, next: Place?) -> Int? {
