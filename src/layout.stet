@@ -149,6 +149,8 @@ fn choose(part: Part, choices: [Choices], place: Place, runs: [Run]) -> Choice? 
   empty_rows = part.lines_per_page() - (place.row + 1)
   for index, run in runs {
     invariant is_sound(part, choices, place, best)
+
+    // The runs get longer, so a later candidate is the one that should win a tie.
     invariant if best is some(holder) {
       every later in index..runs.size { holder.run.end < runs[later].end }
     }

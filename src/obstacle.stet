@@ -3,9 +3,8 @@ part proofs/obstacle
 
 import ./layout { Line, Place }
 import ./obstacle_rules {
-  is_in_the_way, names_longest_rest, names_stranded_rest, pages_can_reach, right_page_can_end,
-  stops_the_pages, all_fit_before, is_first_too_wide, lines_can_finish, lines_can_reach,
-  stops_the_lines,
+  all_fit_before, is_in_the_way, lines_can_finish, lines_can_reach, names_longest_rest,
+  names_stranded_rest, pages_can_reach, right_page_can_end, stops_the_lines, stops_the_pages,
 }
 import ./part { Part, Run, Side, opposite }
 import ./rules {
@@ -63,7 +62,6 @@ fn where_lines_can_finish(part: Part) -> List<Bool> {
 
   var can_finish = List.filled(part.measures.size + 1, true)
   for barline in reverse 0..part.measures.size {
-    invariant can_finish.size == part.measures.size + 1
     invariant every later in barline..=part.measures.size {
       can_finish[later] == lines_can_finish(part, later)
     }
@@ -96,7 +94,6 @@ fn find_no_line(part: Part) -> NoLine {
     runs = part.runs_from(barline)
     spec before = is_reached
     for index, run in runs {
-      invariant is_reached.size == before.size
       invariant every at in 0..before.size {
         is_reached[at] == (before[at] or any done in runs[..index] { done.end == at })
       }
@@ -179,6 +176,7 @@ fn where_right_pages_can_end(part: Part, can_finish: [Bool]) -> List<Bool>? {
   survey.rows[0].include(part.first_side, 0)
   proof reaches_start(part)
   for barline in 0..size {
+    // The survey has only what can be reached, and has every line that begins before this barline.
     invariant is_sound(part, survey) and is_complete_before(part, survey, barline)
 
     runs = part.runs_from(barline).filter(run => can_finish[run.end])
@@ -218,7 +216,6 @@ fn find_no_turn(part: Part, ends_right_page: [Bool]) -> NoTurn {
   var last_turn = 0, blocked = List<Size>()
   for barline in 1..part.measures.size {
     invariant 0 <= last_turn < barline
-    invariant last_turn == 0 or (ends_right_page[last_turn] and has_time_to_turn(part, last_turn))
     invariant every at in blocked { last_turn < at < barline and ends_right_page[at] }
     invariant every at in last_turn + 1..barline {
       if ends_right_page[at] { blocked.has(at) and not has_time_to_turn(part, at) }
@@ -253,6 +250,8 @@ fn find_no_turn(part: Part, ends_right_page: [Bool]) -> NoTurn {
 
   for barline in last_turn + 1..reach {
     invariant if stranded is some(at) { last_turn < at < barline and has_time_to_turn(part, at) }
+
+    // It's the latest so far.
     invariant every later in (stranded else last_turn) + 1..barline {
       not has_time_to_turn(part, later)
     }

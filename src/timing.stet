@@ -3,9 +3,7 @@ part proofs/timing
 
 import ./fraction { Fraction }
 import ./ratio { Ratio, equality_is_transitive, equals_have_equal_sums, equals_round_alike }
-import ./silence {
-  Sound, duration, is_rest_at, is_silent, silence_at, silence_end, silence_start, sounds_before,
-}
+import ./silence { Sound, duration, is_rest_at, is_silent, silence_at, sounds_before }
 
 // In thousandths of a beat per minute.
 pub type Tempo = Int where 1 <= it < 1_000_000_000
@@ -42,20 +40,19 @@ pub fn rests_after(measures: [List<Span>]) -> List<Milliseconds> {
   spec var end = 0
   var rests = List<Milliseconds>(), silence = Fraction(0)
   for barlines_passed, spans in measures {
-    invariant end == sounds_before(music, barlines_passed).size
+    // Each barline that's been passed has its rest, or is in the silence so far.
     invariant is_timed(music, rests, barlines_passed, start, end)
-    invariant is_silent(sounds, start, end) and not is_rest_at(sounds, start - 1)
-    invariant silence.value().equals(duration(sounds, start, end))
 
     proof measure_is_in_place(music, barlines_passed)
     for index, span in spans {
       invariant end == sounds_before(music, barlines_passed).size + index
       invariant is_timed(music, rests, barlines_passed, start, end)
       invariant is_silent(sounds, start, end) and not is_rest_at(sounds, start - 1)
+
+      // Nothing is rounded until the silence ends.
       invariant silence.value().equals(duration(sounds, start, end))
 
       prove music[barlines_passed][index] == span.sound()
-      prove sounds[end] == span.sound()
       if span.is_rest {
         spec before = silence.value()
         silence = silence.plus(span.milliseconds())
@@ -81,6 +78,7 @@ pub fn rests_after(measures: [List<Span>]) -> List<Milliseconds> {
     }
   }
 
+  // The end of the part ends a silence, as a note does.
   proof silence_is_shared(music, start, end)
   rests.grow_to(measures.size, round_down(silence))
   rests

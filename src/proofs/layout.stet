@@ -185,8 +185,4 @@ proof fn table_wins_tie(part: Part, choices: [Choices], chosen: [Line], other: [
     first_beats_detour(part, choices, other, i)
     detour_beats_layout(part, choices, other, i)
   }
-
-  prove every i in 1..min(chosen.size, other.size) {
-    if chosen[..i] == other[..i] { chosen[i - 1] == other[i - 1] }
-  }
 }

@@ -61,7 +61,6 @@ proof fn reaches_on(part: Part, place: Place, run: Run) {
   }
 
   spec line = Line { place, run }
-  prove line.place.side == place.side and pages_can_reach(part, line.place)
   prove every lines: List<Line>, next: Place {
     if leads_to(part, lines, place) and may_follow(part, place, run, next) {
       pages_can_reach(part, next)
@@ -159,7 +158,6 @@ proof fn survey_has_place(part: Part, survey: Survey, lines: [Line], place: Plac
   claim has_row(survey, place.barline, place.side, place.row)
 
   if lines.last() is some(last) {
-    prove lines_can_finish(part, last.place.barline)
     survey_has_place(part, survey, lines[..lines.size - 1], last.place)
     prove has_lines_from(part, survey, last.place.barline, last.place.side)
   }
@@ -192,6 +190,7 @@ proof fn survey_is_exact(part: Part, survey: Survey) {
       has_line(part, survey, line.place, line.run.end)
     }
   } by {
+    // This covers the last line of any right-hand page.
     survey_has_line(part, survey, lines, line)
   }
 }
@@ -243,6 +242,7 @@ proof fn right_page_follows(part: Part, turn: Size) {
       reaches_on(part, line.place, line.run)
     }
 
+    // The music goes on from the top of the page after the turn.
     right_page_follows_place(part, next)
   }
 }
@@ -260,12 +260,6 @@ proof fn lines_finish_from(part: Part, lines: [Line], index: Int) {
 
   if index + 1 < lines.size { lines_finish_from(part, lines, index + 1) }
   prove is_line(part, line.place.barline, line.run) and lines_can_finish(part, line.run.end)
-  prove every i in line.place.barline..line.run.end {
-    can_squeeze(part, part.measures[i].width)
-  } by {
-    prove part.measures[i].width <= line.run.width
-    mul_monotonic(part.measures[i].width, line.run.width, 100_000 - part.squeeze)
-  }
 }
 
 proof fn layout_needs_lines(part: Part) {

@@ -37,22 +37,6 @@ proof fn measure_is_in_place(music: [List<Sound>], index: Int) {
   is_prefix(music, index + 1, music.size)
 }
 
-proof fn finds_start(sounds: [Sound], start: Int, at: Int) {
-  require is_silent(sounds, start, at), not is_rest_at(sounds, start - 1)
-  decreases at
-  claim silence_start(sounds, at) == start
-
-  if start < at { finds_start(sounds, start, at - 1) }
-}
-
-proof fn finds_end(sounds: [Sound], at: Int, end: Int) {
-  require is_silent(sounds, at, end), not is_rest_at(sounds, end)
-  decreases end - at
-  claim silence_end(sounds, at) == end
-
-  if at < end { finds_end(sounds, at + 1, end) }
-}
-
 // Every barline inside a whole silence gets all of it.
 proof fn silence_is_shared(music: [List<Sound>], start: Int, end: Int) {
   spec sounds = sounds_before(music, music.size)
@@ -64,8 +48,5 @@ proof fn silence_is_shared(music: [List<Sound>], start: Int, end: Int) {
     if start <= sounds_before(music, barline).size <= end {
       silence_at(music, barline) == duration(sounds, start, end)
     }
-  } by {
-    finds_start(sounds, start, sounds_before(music, barline).size)
-    finds_end(sounds, sounds_before(music, barline).size, end)
   }
 }
