@@ -3,8 +3,7 @@ part proofs/layout
 
 import ./part { Part, Run, Side, is_shortest_first, opposite }
 import ./rules {
-  are_in_order, is_legal, is_line, leads_to, line_unevenness, may_follow, page_unevenness,
-  unevenness, wins_tie,
+  is_legal, is_line, leads_to, line_unevenness, may_follow, page_unevenness, unevenness, wins_tie,
 }
 
 // Where a line begins: at which barline, on which side, and below how many lines of its page.

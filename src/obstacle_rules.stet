@@ -2,9 +2,7 @@
 import ./layout { Line, Place }
 import ./obstacle { NoLine, NoTurn, Obstacle }
 import ./part { Part, Run }
-import ./rules {
-  can_squeeze, can_stretch, has_time_to_turn, is_legal, is_line, leads_to, natural_width,
-}
+import ./rules { can_squeeze, can_stretch, has_time_to_turn, is_line, leads_to, natural_width }
 
 // The music after the barline can be broken into lines, whatever pages they'd be on.
 pub spec fn lines_can_finish(part: Part, barline: Int) -> Bool {

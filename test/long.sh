@@ -17,7 +17,17 @@ awk '
     if (ends[1] != last + 1) bad = 1
     last = ends[count]
   }
-  $1 == "TURN" { turns++; if ($9 < 3) bad = 1 }
+  $1 == "TURN" {
+    turns++
+    if ($4 + 0 != last || $9 < 3) bad = 1
+
+    # Time the rest from the recipe above: the last four of every forty measures are silent.
+    if (last % 40 != 0 && last % 40 < 36) bad = 1
+    first = int((last - 1) / 40) * 40 + 36
+    seconds = 0
+    for (i = first; i < first + 4; i++) seconds += 240 / (60 + i % 97)
+    if ($9 > seconds + 1e-9 || $9 <= seconds - 0.001 - 1e-9) bad = 1
+  }
   END { exit bad || last != 100000 || turns < 500 }
 ' plan
 
