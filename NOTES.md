@@ -4,6 +4,8 @@
 - **Does silence after the turn count?** The spec says "where the rest lasts", so the whole unbroken
   silence at the barline counts, on both sides of it. A turn may therefore come straight after a
   note, if the next page opens with a long enough rest. Some houses want the rest before the turn.
+- **Can one rest serve two turns?** Each turn is judged alone, so if two facing pages hold nothing
+  but one rest, the turns on either side of them both count all of it.
 - **What about repeats?** The spec has none, so rests are timed in written order, and turning back
   for a repeat isn't planned.
 
@@ -20,13 +22,14 @@
 - Of two equally even layouts, the one that's chosen has the longer line where they first differ, or
   else stays on its page there.
 - A rest at the very start or end of the part counts only for its written length.
+- A decimal may also be written as `.5`, `+4` or `4e0`.
 - `turn 0` allows a turn at any barline.
 - A gradual change of tempo has to be written as steps, and a fermata adds no time.
 - Pages are numbered from 1, whichever side the first is on.
 - A rest's length is shown rounded down to a millisecond, and stretch to the nearest 0.1%.
 - Only one obstacle is reported. A measure that's too wide comes first, then a passage that makes no
   lines, and then the first passage that no choice of pages can get through.
-- Where several rests in that passage are equally the longest, or are long enough but where no page
-  can end, the latest is named.
+- Where several rests in that passage are equally the longest, or are long enough but where no
+  right-hand page can end, the latest is named.
 - Only the first mistake in a file is reported. A missing setting, or a line that's taller than the
   page, is a mistake in the whole file and has no line number.

@@ -73,18 +73,52 @@ The music is given in order:
 
 ## What's proved, and what's tested
 
-Given the widths, the limits and the length of the rest at each barline, it's proved of any answer
-from the search that:
+**Reading and timing.** For any file that's accepted, it's proved that:
+
+- The planner gets the settings and the measures' widths that the text gives.
+- The rest at each barline is the whole unbroken silence that the text describes there, with each
+  beat at the tempo in force, worked out exactly and then rounded down to a millisecond. That
+  rounding never decides whether a turn is allowed.
+
+**The layout.** It's proved of the layout that's passed on to be printed that:
 
 - Every measure is on exactly one line, in order. No line passes the limits on stretching and
   squeezing, and no page holds more lines than fit.
-- Every turn is at a rest that's at least as long as the player needs.
+- Every turn is in a silence that the text makes at least as long as the player needs.
 - Its unevenness is as defined above, and no layout that keeps those rules has less.
-- It finds no layout only when there is none.
+- Against any other that's as even, it has the longer line where they first differ, or else stays on
+  its page there.
 
-src/rules.stet defines those terms. The rest is only tested: timing the rests (against a model that
-listens tick by tick), finding the passage in the way (against trying every layout of small parts),
-reading the file, printing the answer, and that the program finishes without a crash.
+**No layout.** It's proved that the search finds none only when there is none, and that a passage in
+the way is then always found. It's the first of these that applies:
+
+- The first measure that's too wide for any line.
+- The measures just after the furthest barline that lines can reach, which are too much for a line,
+  and too little without the last of them.
+- The measures from the latest turn that can be reached, or the start, to just past the furthest end
+  of a right-hand page. The longest rest that's named is the longest where such a page can end, and
+  the rest that's named as long enough is the passage's last. Page ends that leave music that makes
+  no lines don't count.
+
+The search and finding the passage are proved to end. Neither they nor the wording of the answer
+can crash, unless memory runs out or billions of lines overflow the sum of unevenness.
+
+The terms are defined in src/notation.stet (what a file says), src/silence.stet and src/ratio.stet
+(how long a rest is), src/rules.stet (layouts) and src/obstacle_rules.stet (the passage). The proofs
+rely on the claims of Stet's libraries, and take a decimal's value from its `Decimal.read`.
+
+**Checked on every call.** The library's greatest common divisor isn't proved, so each use checks
+that it divides both numbers. The program would stop there, and not time a rest wrongly.
+
+**Only tested:**
+
+- That a good file is accepted, and that a mistake is refused with its line. The tests draw files,
+  and then make slips on every line of them.
+- The numbers of the measures, and their lines in the file.
+- The words and figures that are printed, and the exit codes. For drawn files, the whole plan, or
+  the first line of the refusal, is compared with a model that listens tick by tick and tries every
+  layout. The refusal's other lines have examples.
+- Getting the text from the file, and that reading and timing it don't crash.
 
 Time and memory grow with the number of measures times the lines on a page. With 12 lines to a page,
 100,000 measures take about 0.2 s and 150 MB.
