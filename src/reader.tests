@@ -41,6 +41,12 @@ test "comments, blank lines and a Windows editor's marks are ignored" {
   expect read_part("\u{feff}" + text.replace("\n", "\r\n")) == read_part(text)
 }
 
+test "a comment that ends with a lone carriage return doesn't hide the next line" {
+  hidden = each("tempo 240", "measure 9 play 4")
+  expect complaint(with_music("# Presto\r{hidden}\nmeasure 9 play 1 rest 3"))
+    == "8: a line has to end with LF or CR LF, but this one ends with U+000D"
+}
+
 test "a tempo holds from where it's written until the next one" {
   expect rests("measure 9 play 2 rest 1 tempo 120 rest 1\nmeasure 9 rest 1 play 3") == [2000, 0]
   expect rests("measure 9 play 3 rest 1\ntempo 30\nmeasure 9 rest 1 play 3") == [3000, 0]
