@@ -134,3 +134,18 @@ test "a slip on any line of a drawn file is reported at that line" (seed: u64) {
     }
   }
 }
+
+// These are all of Unicode's line breaks but LF. An editor may show what follows one as a line of
+// its own, so it mustn't be read as part of the line before, least of all as part of a comment.
+test "any other line break, after any line of a drawn file, is reported at that line" (seed: u64) {
+  var rng = random.new(seed)
+  lines = draw_file(edit rng).lines.filter(line => not line.is_blank())
+  for index in 1..lines.size {
+    comment = pick(edit rng, ["", "#", " # più mosso"])
+    before = lines[..index].join("\n") + comment
+    after = lines[index..].join("\n")
+    for line_break in ["\u{b}", "\u{c}", "\r", "\u{85}", "\u{2028}", "\u{2029}"] {
+      expect complaint("{before}{line_break}{after}").starts_with("{index}: a line has to end with")
+    }
+  }
+}
