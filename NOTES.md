@@ -22,6 +22,8 @@
 - Of two equally even layouts, the one that's chosen has the longer line where they first differ, or
   else stays on its page there.
 - A rest at the very start or end of the part counts only for its written length.
+- A line of the file ends with LF or CR LF. Any other line break between two pieces of text, such as
+  a lone CR or U+2028, is a mistake, even in a comment.
 - A decimal may also be written as `.5`, `+4` or `4e0`.
 - `turn 0` allows a turn at any barline.
 - A gradual change of tempo has to be written as steps, and a fermata adds no time.

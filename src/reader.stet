@@ -1,6 +1,7 @@
 // Reads a part file. README.md describes the format.
 part proofs/reader
 
+import unicode
 import ./fraction { Fraction }
 import ./notation { Score, score_of, sounds_of, tempo_at, words_of }
 import ./part { Label, Length, Measure, Part, Side, Squeeze, Stretch }
@@ -45,6 +46,7 @@ pub fn read_part(text: Str) -> Part {
 fn Draft.read_line(edit self, line: Str, file_line: Int) {
   claim if succeeds { @score() == (old self).score().with_line(words_of(line)) }
 
+  check_is_one_line(line)
   var words = Words(line)
   keyword = words.next() else return
   match keyword {
@@ -67,6 +69,19 @@ fn Draft.read_line(edit self, line: Str, file_line: Int) {
   }
 
   words.finish()
+}
+
+// An editor may show a new line after any of Unicode's line breaks. If a comment ran on past one,
+// it would hide music that's in plain sight.
+fn check_is_one_line(line: Str) {
+  for char in unicode.trim(line).chars {
+    if char is '\u{b}' | '\u{c}' | '\r' | '\u{85}' | '\u{2028}' | '\u{2029}' {
+      code = Int(char).hex(4).upper_ascii()
+      fail Mistake {
+        message: "a line has to end with LF or CR LF, but this one ends with U+{code}",
+      }
+    }
+  }
 }
 
 fn set_once<T>(edit setting: T?, keyword: Str, take value: T) {

@@ -47,6 +47,11 @@ test "a comment that ends with a lone carriage return doesn't hide the next line
     == "8: a line has to end with LF or CR LF, but this one ends with U+000D"
 }
 
+test "a stray line break that has nothing to hide is ignored" {
+  text = with_music("# Horn in F\nmeasure 30 play 4 # solo\n")
+  expect read_part(text.replace("\n", each("\r\r\n", "\n\r", "\n\u{c}"))) == read_part(text)
+}
+
 test "a tempo holds from where it's written until the next one" {
   expect rests("measure 9 play 2 rest 1 tempo 120 rest 1\nmeasure 9 rest 1 play 3") == [2000, 0]
   expect rests("measure 9 play 3 rest 1\ntempo 30\nmeasure 9 rest 1 play 3") == [3000, 0]
