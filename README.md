@@ -115,9 +115,9 @@ that it divides both numbers. The program would stop there, and not time a rest 
 - That a good file is accepted, and that a mistake is refused with its line. The tests draw files,
   and then make slips on every line of them.
 - The numbers of the measures, and their lines in the file.
-- The words and figures that are printed, and the exit codes. For drawn files, the whole plan, or
-  the first line of the refusal, is compared with a model that listens tick by tick and tries every
-  layout. The refusal's other lines have examples.
+- The words and figures that are printed, and the exit codes. For drawn files, the whole plan is
+  compared with a model that listens tick by tick and tries every layout, and the whole refusal is
+  compared with the passage that was found.
 - Getting the text from the file, and that reading and timing it don't crash.
 
 Time and memory grow with the number of measures times the lines on a page. With 12 lines to a page,

@@ -196,18 +196,63 @@ fn expected_plan(part: Part, candidate: [After]) -> List<Text> {
   plan + ["{counted(pages, "page")}, {counted(turns, "turn")}, unevenness {shown(score, 6)}"]
 }
 
-// The first line of the refusal. obstacle.tests checks the passage, and this checks how it's named.
-fn expected_refusal(part: Part) -> Text {
-  (trouble, start, end) = match obstacle.find(part) else panic("the model found no layout") {
-    :too_wide(index) => ("there's no room on a line for", Int(index), index + 1)
-    :no_line(gap) => ("the lines can't get through", Int(gap.start), Int(gap.end))
-    :no_turn(passage) => ("there's nowhere to turn in", Int(passage.last_turn), passage.reach + 1)
-  }
-
+fn expected_passage(part: Part, start: Int, end: Int) -> Text {
   first = part.measures[start].label.file_line
   last = part.measures[end - 1].label.file_line
   in_file = if end - start == 1 { "line {first}" } else { "lines {first}-{last}" }
-  "pageturn: no layout exists: {trouble} {expected_names(part, start, end)} ({in_file} of the file)"
+  "{expected_names(part, start, end)} ({in_file} of the file)"
+}
+
+fn expected_barline(part: Part, barline: Int) -> Text {
+  "after measure {part.measures[barline - 1].label.last}"
+}
+
+fn expected_width(part: Part, start: Int, end: Int) -> Text {
+  "{shown(part.measures[start..end].sum(measure => measure.width), 3)} mm"
+}
+
+fn expected_no_turn(part: Part, passage: obstacle.NoTurn) -> List<Text> {
+  latest = match passage.last_turn {
+    0 => "No turn can be reached from the start"
+    else => "The latest turn that can be reached is {expected_barline(part, passage.last_turn)}"
+  }
+
+  rest = part.measures[passage.longest_rest - 1].rest_after
+  best = if rest == 0 {
+    ", and there's no rest where a right-hand page can end"
+  } else {
+    ". Where a right-hand page can end, the longest rest is {shown(rest, 3)} s, "
+      + expected_barline(part, passage.longest_rest)
+  }
+
+  lines: List<Text> = [
+    "there's nowhere to turn in {expected_passage(part, passage.last_turn, passage.reach + 1)}",
+    "{latest}, and the pages are full {expected_barline(part, passage.reach)}.",
+    "A turn needs {shown(part.turn_time, 3)} s{best}.",
+  ]
+
+  stranded = expected_barline(part, passage.stranded else return lines)
+  lines + ["The rest {stranded} is long enough, but no right-hand page can end there."]
+}
+
+// obstacle.tests checks the passage, and this checks the words and figures that describe it.
+fn expected_refusal(part: Part) -> List<Text> {
+  limits = "A line takes {shown(part.narrowest_line(), 3)} mm to "
+    + "{shown(part.widest_line(), 3)} mm of music."
+  match obstacle.find(part) else panic("the model found no layout") {
+    :too_wide(index) => [
+      "there's no room on a line for {expected_passage(part, index, index + 1)}",
+      "Its width is {expected_width(part, index, index + 1)}. {limits}",
+    ]
+    :no_line(obstacle.NoLine { start, end, .. }) => [
+      "the lines can't get through {expected_passage(part, start, end)}",
+      limits,
+      "Too little: {expected_names(part, start, end - 1)}, "
+        + "at {expected_width(part, start, end - 1)}.",
+      "Too much: {expected_names(part, start, end)}, at {expected_width(part, start, end)}.",
+    ]
+    :no_turn(passage) => expected_no_turn(part, passage)
+  }
 }
 
 test "what's printed for a drawn file is what trying every layout of its music gives" (seed: u64)
@@ -223,8 +268,20 @@ test "what's printed for a drawn file is what trying every layout of its music g
           == expected_plan(file.part, best)
       } else {
         expect run.exit_code == 1 and run.stdout == ""
-        expect run.stderr.lines()[0] == expected_refusal(file.part)
+        reason = expected_refusal(file.part).join("\n  ")
+        expect run.stderr == "pageturn: no layout exists: {reason}\n"
       }
     }
   )
+}
+
+// This tries no layouts, so it can draw enough files to meet the rarer kinds of refusal.
+test "every line of a refusal has the passage's own measures and figures" (seed: u64) {
+  var rng = random.new(seed)
+  for _ in 0..50 {
+    part = draw_file(edit rng).part
+    cause = obstacle.find(part) else continue
+    expect report.describe_obstacle(part, cause)
+      == "no layout exists: {expected_refusal(part).join("\n  ")}"
+  }
 }
