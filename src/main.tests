@@ -1,7 +1,7 @@
 // These tests run the real main on a simulated machine.
 import random
 import tasks
-import server/scenarios { CommandResult, run_command, start_command }
+import server/scenarios { CommandResult, run_command, start_command, write_file }
 import ./part { Part }
 import ./sample_files { draw_file }
 import ./samples { After, judge, most_even_candidates }
@@ -60,6 +60,13 @@ test "the README's example turns where the orchestra slows down" with scenarios 
     plan = run_command("-", input: horn_example.utf8_lossy()).stdout
     expect plan.contains("  TURN after measure 12, in a rest of 4 s\n")
     expect plan.ends_with("3 pages, 1 turn, unevenness 416\n")
+  })
+}
+
+test "a comment needn't be in UTF-8" with scenarios {
+  with_tool(() => {
+    write_file("latin-1", concat(["# pi", [0xf9], "\n", short_part]))
+    expect run_command("latin-1") == run_command("horn")
   })
 }
 

@@ -95,6 +95,12 @@ test "a mistake is reported with its line" {
   expect complaint(with_music(music)).starts_with("8: {message}")
 }
 
+test "no setting may be given twice" {
+  all_settings = "{settings}first-page left\n"
+  again = all_settings.lines()[each(0..6)]
+  expect complaint(all_settings + again) == "7: \"{again.cut(' ').0}\" is given twice"
+}
+
 test "nothing that matters has a default" {
   text = with_music("measure 9 play 4")
   keyword = each("page", "line-height", "stretch", "squeeze", "turn", "measure")
