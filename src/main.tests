@@ -114,6 +114,38 @@ test "measures that make no line are pointed out" with scenarios {
   })
 }
 
+// The second movement begins in the middle of a line. Its first measure is on line 12 of the file.
+fn two_movements(second_size: Int) -> Text {
+  measure = "measure 20 play 4\n"
+  settings = short_part.cut_text("measure").0
+  "{settings}{measure.repeat(3)}number 1\n{measure.repeat(second_size)}"
+}
+
+test "a line that runs into a new movement names the measures of both" with scenarios {
+  plan = """
+    Page 1 (right), 2 of 2 lines
+      measures 1-3, 1-2  natural width
+      measures 3-4       natural width
+
+    1 page, 0 turns, unevenness 0
+
+    """
+
+  with_tool(() => {
+    expect run_command("-", input: two_movements(4)) == CommandResult { stdout: plan }
+  })
+}
+
+test "a refusal says which of two measures with the same number it means" with scenarios {
+  reason = """
+    there's nowhere to turn in measures 1-3, 1-4 (lines 8-15 of the file)
+      No turn can be reached from the start, and the pages are full after measure 3 (line 14 of the file).
+      A turn needs 3 s, and there's no rest where a right-hand page can end.
+    """
+
+  with_tool(() => expect_no_layout(two_movements(4).replace("x 20", "x 10"), reason))
+}
+
 test "input that can't be used ends with 2" with scenarios {
   with_tool(() => {
     expect run_command("x")
