@@ -2,7 +2,7 @@
 import random
 import tasks
 import server/scenarios { CommandResult, run_command, start_command, write_file }
-import ./part { Part }
+import ./part { Measure, Part }
 import ./sample_files { draw_file }
 import ./samples { After, judge, most_even_candidates }
 
@@ -191,10 +191,27 @@ fn shown(units: i128, places: Int) -> Text {
 
 fn counted(count: Int, noun: Str) -> Text { "{count} {noun}{if count == 1 { "" } else { "s" }}" }
 
+fn numbers_between(first: Int, last: Int) -> List<Int> {
+  List.filled_by(max(last - first + 1, 0), index => first + index)
+}
+
+fn numbers_of(measures: [Measure]) -> List<Int> {
+  measures.flat_map(measure => numbers_between(measure.label.first, measure.label.last))
+}
+
+// A number is left out if it's in sequence with both of its neighbors.
 fn expected_names(part: Part, start: Int, end: Int) -> Text {
-  first = part.measures[start].label.first
-  last = part.measures[end - 1].label.last
-  if end - start == 1 and first == last { "measure {first}" } else { "measures {first}-{last}" }
+  numbers = numbers_of(part.measures[start..end])
+  var text = "{if numbers.size == 1 { "measure" } else { "measures" }} {numbers[0]}"
+  for index in 1..numbers.size {
+    if numbers[index - 1] != numbers[index] - 1 {
+      text.add(", {numbers[index]}")
+    } else if numbers.get(index + 1) != numbers[index] + 1 {
+      text.add("-{numbers[index]}")
+    }
+  }
+
+  text
 }
 
 fn expected_spacing(part: Part, start: Int, end: Int) -> Text {
@@ -243,7 +260,10 @@ fn expected_passage(part: Part, start: Int, end: Int) -> Text {
 }
 
 fn expected_barline(part: Part, barline: Int) -> Text {
-  "after measure {part.measures[barline - 1].label.last}"
+  label = part.measures[barline - 1].label
+  is_unique = numbers_of(part.measures).count(number => number == label.last) == 1
+  in_file = if is_unique { "" } else { " (line {label.file_line} of the file)" }
+  "after measure {label.last}{in_file}"
 }
 
 fn expected_width(part: Part, start: Int, end: Int) -> Text {
@@ -322,5 +342,25 @@ test "every line of a refusal has the passage's own measures and figures" (seed:
     cause = obstacle.find(part) else continue
     expect report.describe_obstacle(part, cause)
       == "no layout exists: {expected_refusal(part).join("\n  ")}"
+  }
+}
+
+// Reads a row such as "  measures 7-9, 1  natural width" as a copyist would.
+fn numbers_in(row: Str) -> List<Int> {
+  ranges = row.words().filter(word => word[0].is_digit() and not word.ends_with("%"))
+  ranges.flat_map(range => {
+    ends = range.trim_suffix(",").split('-').map(end => end.to_int() else panic("it's a number"))
+    numbers_between(ends[0], ends[ends.size - 1])
+  })
+}
+
+test "reading a plan back gives each line just the measures that are on it" (seed: u64) {
+  var rng = random.new(seed)
+  for _ in 0..50 {
+    part = draw_file(edit rng).part
+    found = layout.most_even(part) else continue
+    plan = report.describe_layout(part, found)
+    expect plan.lines().filter(row => row.starts_with("  measure")).map(row => numbers_in(row))
+      == found.lines.map(line => numbers_of(part.measures[line.place.barline..line.run.end]))
   }
 }
