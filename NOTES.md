@@ -27,6 +27,8 @@
 - A decimal may also be written as `.5`, `+4` or `4e0`.
 - `turn 0` allows a turn at any barline.
 - A gradual change of tempo has to be written as steps, and a fermata adds no time.
+- Where `number` makes the numbers jump, each range is named, as in "measures 118-120, 1-2". If a
+  refusal names a barline by a number that two measures have, it adds the line of the file.
 - Pages are numbered from 1, whichever side the first is on.
 - A rest's length is shown rounded down to a millisecond, and stretch to the nearest 0.1%.
 - Only one obstacle is reported. A measure that's too wide comes first, then a passage that makes no

@@ -21,7 +21,7 @@ pub table opposite(side: Side) -> Side {
 pub data Measure { width: Length, rest_after: Milliseconds, label: Label }
 
 // How a person finds a measure: by the numbers that it covers, or by its line in the file.
-pub data Label { first: Int, last: Int, file_line: Int }
+pub data Label { first: Size, last: Size, file_line: Int }
 
 // Barlines are numbered from 0, before the first measure, to `measures.size`, after the last.
 pub data Part {

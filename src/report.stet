@@ -3,7 +3,7 @@ import unicode
 import ./layout { Layout, Line }
 import ./obstacle { NoLine, NoTurn, Obstacle }
 import ./obstacle_rules { is_in_the_way }
-import ./part { Part }
+import ./part { Label, Part }
 import ./rules { is_legal }
 
 pub fn describe_layout(part: Part, layout: Layout) -> Text {
@@ -67,7 +67,7 @@ fn explain_no_line(part: Part, passage: NoLine) -> List<Text> {
 
 fn explain_no_turn(part: Part, passage: NoTurn) -> List<Text> {
   NoTurn { last_turn, reach, longest_rest, stranded } = passage
-  overflow = "the pages are full {name_barline(part, reach)}"
+  overflow = "the pages are full {locate_barline(part, reach)}"
   needed = "A turn needs {seconds(part.turn_time)}"
   longest = part.rest_at(longest_rest)
   var lines: List<Text> = [
@@ -75,19 +75,19 @@ fn explain_no_turn(part: Part, passage: NoTurn) -> List<Text> {
     if last_turn == 0 {
       "No turn can be reached from the start, and {overflow}."
     } else {
-      "The latest turn that can be reached is {name_barline(part, last_turn)}, and {overflow}."
+      "The latest turn that can be reached is {locate_barline(part, last_turn)}, and {overflow}."
     },
     if longest == 0 {
       "{needed}, and there's no rest where a right-hand page can end."
     } else {
       "{needed}. Where a right-hand page can end, the longest rest is {seconds(longest)}, "
-        + "{name_barline(part, longest_rest)}."
+        + "{locate_barline(part, longest_rest)}."
     },
   ]
 
   if stranded is some(barline) {
     lines.push(
-      "The rest {name_barline(part, barline)} is long enough, but no right-hand page can end there."
+      "The rest {locate_barline(part, barline)} is long enough, but no right-hand page can end there."
     )
   }
 
@@ -110,11 +110,33 @@ fn name_barline(part: Part, barline: Size) -> Text {
   "after measure {part.measures[barline - 1].label.last}"
 }
 
-// Names the measures between two barlines.
+// Names a barline, and where it is in the file if another measure has the same number.
+fn locate_barline(part: Part, barline: Size) -> Text {
+  Label { last, file_line, .. } = part.measures[barline - 1].label
+  is_shared = part.measures.count(other => other.label.first <= last <= other.label.last) > 1
+  name = name_barline(part, barline)
+  if is_shared { "{name} (line {file_line} of the file)" } else { name }
+}
+
+// Names the measures between two barlines, with a new range wherever the numbers jump.
 fn name_measures(part: Part, start: Size, end: Size) -> Text {
-  first = part.measures[start].label.first
-  last = part.measures[end - 1].label.last
-  if end == start + 1 and first == last { "measure {first}" } else { "measures {first}-{last}" }
+  var ranges = List<Text>(), first = part.measures[start].label.first
+  is_single = end == start + 1 and first == part.measures[start].label.last
+  for index in start + 1..end {
+    last = part.measures[index - 1].label.last
+    next = part.measures[index].label.first
+    if next != last + 1 {
+      ranges.push(name_range(first, last))
+      first = next
+    }
+  }
+
+  ranges.push(name_range(first, part.measures[end - 1].label.last))
+  "{if is_single { "measure" } else { "measures" }} {ranges.join(", ")}"
+}
+
+fn name_range(first: Int, last: Int) -> Text {
+  if first == last { "{first}" } else { "{first}-{last}" }
 }
 
 fn spacing(part: Part, line: Line) -> Text {
