@@ -1,11 +1,18 @@
 # Notes
 
 ## Open questions
+- **Can one rest serve two turns?** Each turn is judged alone, as the spec words it, so if two facing
+  pages hold nothing but one rest, the turns on either side both count all of it. With ten lines to
+  a page and `turn 4`, a full page, two lines of rest that last 6 s, and two more full pages get two
+  turns in those 6 s. That suits a player whose time mostly goes on freeing a hand. The alternative
+  is to need 8 s, and so to refuse that part.
 - **Does silence after the turn count?** The spec says "where the rest lasts", so the whole unbroken
   silence at the barline counts, on both sides of it. A turn may therefore come straight after a
-  note, if the next page opens with a long enough rest. Some houses want the rest before the turn.
-- **Can one rest serve two turns?** Each turn is judged alone, so if two facing pages hold nothing
-  but one rest, the turns on either side of them both count all of it.
+  note, if the next page opens with a long enough rest, which the player can't yet see. The
+  alternative is to count only the rest before the turn, as some houses do, and refuse more parts.
+- **Is there time to turn between movements, or after the player's last note?** Only written rests
+  count, so a part can be refused where the player has in fact stopped. Nor does `number` start a
+  new line. The alternative is a mark for a movement's end, which would allow a turn.
 - **What about repeats?** The spec has none, so rests are timed in written order, and turning back
   for a repeat isn't planned.
 

@@ -31,7 +31,7 @@ A player who needs five seconds is out of luck:
       A turn needs 5 s. Where a right-hand page can end, the longest rest is 4 s, after measure 12.
 
 It exits with 0 for a plan, 1 if there's no layout, 2 for a mistake in the file or the command, and
-3 if the plan couldn't be written.
+3 if the plan couldn't be written. A closed pipe, as with `| head`, ends it quietly with 141.
 
 ## The part file
 
@@ -84,7 +84,8 @@ The music is given in order:
 
 - Every measure is on exactly one line, in order. No line passes the limits on stretching and
   squeezing, and no page holds more lines than fit.
-- Every turn is in a silence that the text makes at least as long as the player needs.
+- Every turn is in a silence that the text makes at least as long as the player needs. Each turn is
+  judged alone, so two turns may share a silence that's shorter than both together (see NOTES.md).
 - Its unevenness is as defined above, and no layout that keeps those rules has less.
 - Against any other that's as even, it has the longer line where they first differ, or else stays on
   its page there.
@@ -112,8 +113,9 @@ that it divides both numbers. The program would stop there, and not time a rest 
 
 **Only tested:**
 
-- That a good file is accepted, and that a mistake is refused with its line. The tests draw files,
-  and then make slips on every line of them.
+- That a good file is accepted, and that a mistake is refused with its line. That includes beats that
+  don't add up, and a stray line break, either of which could make a rest look longer than it is.
+  The tests draw files, and then make slips on every line of them.
 - The numbers of the measures, and their lines in the file.
 - The words and figures that are printed, and the exit codes. For drawn files, the whole plan is
   compared with a model that listens tick by tick and tries every layout, and the whole refusal is
@@ -121,4 +123,5 @@ that it divides both numbers. The program would stop there, and not time a rest 
 - Getting the text from the file, and that reading and timing it don't crash.
 
 Time and memory grow with the number of measures times the lines on a page. With 12 lines to a page,
-100,000 measures take about 0.2 s and 150 MB.
+100,000 measures take about 0.2 s and 150 MB, but 4,000 measures on one endless page take 1.2 GB.
+Time also grows with the measures that fit on a line.
