@@ -1,31 +1,34 @@
 # Notes
 
 ## Open questions
-- **Can one rest serve two turns?** Each turn is judged alone, as the spec words it, so if two facing
-  pages hold nothing but one rest, the turns on either side both count all of it. With ten lines to
-  a page and `turn 4`, a full page, two lines of rest that last 6 s, and two more full pages get two
-  turns in those 6 s. That suits a player whose time mostly goes on freeing a hand. The alternative
-  is to need 8 s, and so to refuse that part.
-- **Does silence after the turn count?** The spec says "where the rest lasts", so the whole unbroken
-  silence at the barline counts, on both sides of it. A turn may therefore come straight after a
-  note, if the next page opens with a long enough rest, which the player can't yet see. The
-  alternative is to count only the rest before the turn, as some houses do, and refuse more parts.
-- **Is there time to turn between movements, or after the player's last note?** Only written rests
-  count, so a part can be refused where the player has in fact stopped. Nor does `number` start a
-  new line. The alternative is a mark for a movement's end, which would allow a turn.
-- **What about repeats?** The spec has none, so rests are timed in written order, and turning back
-  for a repeat isn't planned.
+None.
 
 ## Rules that must always hold
 1. I'm never asked to turn a page unless I'm silent there for as long as I need, at the tempos in
    force during that rest. A rest of exactly that length is enough.
-2. Every measure is printed once, in order.
-3. No line is stretched or squeezed past my limits, and no page has more lines than fit on it.
-4. No layout that keeps these rules is more even than the one that I get.
-5. I'm told that there's no layout only when there's none, and I'm shown the passage in the way.
-6. A mistake in my file is pointed out, and is never guessed around.
+2. With `count-rest before`, I'm never asked to turn unless I've already been silent for as long as I
+   need when I reach the end of the page.
+3. Otherwise, every turn where I haven't is pointed out in the plan, and no other is.
+4. Every measure is printed once, in order.
+5. No line is stretched or squeezed past my limits, and no page has more lines than fit on it.
+6. With either choice of `count-rest`, no layout that keeps these rules is more even than the one
+   that I get.
+7. With either choice, I'm told that there's no layout only when there's none, and I'm shown the
+   passage in the way.
+8. A mistake in my file is pointed out, and is never guessed around.
 
 ## Other rules
+- Each turn is judged alone, so two turns may share one silence, even if it's shorter than both
+  together.
+- Only written rests count, even where the numbers start again or after the player's last note. Nor
+  does `number` start a new line.
+- Repeats aren't planned, and rests are timed in written order.
+- The rest before a turn is the unbroken silence that ends at its barline, wherever that began. It's
+  0 s if the page ends with a note. Rounding never decides whether it's long enough.
+- With `count-rest before`, a refusal's passage and rests go by the rest before each barline too. If
+  it's for having nowhere to turn, its last line is "Only the rest before a turn is counted."
+- A `count-rest` with no value, or with any but `before` or `both`, is a mistake whose message names
+  those two.
 - Of two equally even layouts, the one that's chosen has the longer line where they first differ, or
   else stays on its page there.
 - A rest at the very start or end of the part counts only for its written length.
