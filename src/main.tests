@@ -242,7 +242,7 @@ fn expected_plan(part: Part, candidate: [After]) -> List<Text> {
     if is_right and end < candidate.size {
       turns += 1
       last = part.measures[index]
-      plan.push("TURN after measure {last.label.last}, in a rest of {shown(last.rest_after, 3)} s")
+      plan.push("TURN after measure {last.label.last}, in a rest of {shown(last.rest.whole, 3)} s")
     }
 
     plan.push("")
@@ -276,7 +276,7 @@ fn expected_no_turn(part: Part, passage: obstacle.NoTurn) -> List<Text> {
     else => "The latest turn that can be reached is {expected_barline(part, passage.last_turn)}"
   }
 
-  rest = part.measures[passage.longest_rest - 1].rest_after
+  rest = part.measures[passage.longest_rest - 1].rest.whole
   best = if rest == 0 {
     ", and there's no rest where a right-hand page can end"
   } else {

@@ -132,7 +132,7 @@ pub spec fn Score.describes(self, part: Part) -> Bool {
     and part.measures.size == @widths.size
     and every index, measure in part.measures {
       measure.width == @widths[index]
-        and silence_at(@measures, index + 1).rounds_down_to(measure.rest_after)
+        and silence_at(@measures, index + 1).rounds_down_to(measure.rest.whole)
     }
 }
 

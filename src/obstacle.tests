@@ -41,7 +41,7 @@ fn first_bad_turn(part: Part, candidate: [After]) -> (Int, Int) {
   var is_right = part.first_side == :right, last_good = 0
   for index, after in candidate {
     if after != :new_page { continue }
-    if is_right and part.measures[index].rest_after < part.turn_time {
+    if is_right and part.measures[index].rest.whole < part.turn_time {
       return (last_good, index + 1)
     }
 
@@ -86,10 +86,10 @@ fn expected_no_turn(part: Part, candidates: [List<After>]) -> NoTurn {
   last_turn = stops.map(stop => stop.0).max() else panic("there's a candidate")
   bad_turns = stops.map(stop => stop.1).filter(barline => barline > last_turn)
   reach = bad_turns.max() else panic("a bad turn follows the last good one")
-  longest_rest = bad_turns.max_by(barline => (part.measures[barline - 1].rest_after, barline))
+  longest_rest = bad_turns.max_by(barline => (part.measures[barline - 1].rest.whole, barline))
     else panic("there's a bad turn")
   stranded = List.filled_by(reach, barline => barline).last_where(barline => {
-    barline > last_turn and part.measures[barline - 1].rest_after >= part.turn_time
+    barline > last_turn and part.measures[barline - 1].rest.whole >= part.turn_time
   })
 
   NoTurn { last_turn, reach, longest_rest, stranded: stranded.map(barline => Size(barline)) }

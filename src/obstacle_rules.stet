@@ -67,7 +67,7 @@ pub spec fn right_page_can_end(part: Part, barline: Int) -> Bool {
 
 pub spec fn rest_length(part: Part, barline: Int) -> Int {
   measure = part.measures.get(barline - 1) else return 0
-  measure.rest_after
+  measure.rest.whole
 }
 
 // The passage runs from the last turn that can be made to the last place where a right-hand page

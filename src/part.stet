@@ -1,6 +1,6 @@
 // A part as the planner sees it, and the rules for one line, one page and one turn.
 import ./rules { can_squeeze, can_stretch, is_line, natural_width }
-import ./timing { Milliseconds }
+import ./timing { Milliseconds, Rest }
 
 // In thousandths of a millimeter.
 pub type Length = Int where 1 <= it < 1_000_000_000
@@ -17,8 +17,9 @@ pub table opposite(side: Side) -> Side {
   :right => :left
 }
 
-// A multi-measure rest is printed as one symbol, so it's one Measure.
-pub data Measure { width: Length, rest_after: Milliseconds, label: Label }
+// A multi-measure rest is printed as one symbol, so it's one Measure. `rest` is the one at its
+// closing barline.
+pub data Measure { width: Length, rest: Rest, label: Label }
 
 // How a person finds a measure: by the numbers that it covers, or by its line in the file.
 pub data Label { first: Size, last: Size, file_line: Int }
@@ -97,7 +98,7 @@ pub fn Part.printed_width(self, run: Run) -> Int {
 pub fn Part.rest_at(self, barline: Size) -> Milliseconds {
   require 1 <= barline <= @measures.size
 
-  @measures[barline - 1].rest_after
+  @measures[barline - 1].rest.whole
 }
 
 // A left-hand page faces the next one, so only a right-hand page ends with a turn.

@@ -184,7 +184,7 @@ fn Draft.finish(self) -> Part {
   rests = timing.rests_after(@measures.map(measure => measure.spans))
   var measures = List<Measure>()
   for index, written in @measures {
-    measures.push(Measure { width: written.width, rest_after: rests[index], label: written.label })
+    measures.push(Measure { width: written.width, rest: rests[index], label: written.label })
   }
 
   first_side = @first_side else :right

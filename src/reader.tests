@@ -1,6 +1,7 @@
 import random
 import ./sample_files { draw_file }
 import ./samples { pick }
+import ./timing { Rest }
 
 const settings = "page 180 x 250.5\nline-height 25\nstretch 30%\nsqueeze 7.5%\nturn 2.5\n"
 
@@ -8,7 +9,7 @@ const settings = "page 180 x 250.5\nline-height 25\nstretch 30%\nsqueeze 7.5%\nt
 fn with_music(music: Str) -> Text { "{settings}beats 4\ntempo 60\n{music}" }
 
 fn rests(music: Str) -> List<i128> {
-  read_part(with_music(music)).measures.map(measure => measure.rest_after)
+  read_part(with_music(music)).measures.map(measure => measure.rest.whole)
 }
 
 fn complaint(text: Str) -> Text {
@@ -29,7 +30,11 @@ test "reads the settings and a measure" {
     turn_time: 2500,
     first_side: :right,
     measures: [
-      Measure { width: 32_250, rest_after: 1000, label: Label { first: 1, last: 1, file_line: 8 } },
+      Measure {
+        width: 32_250,
+        rest: Rest { before: 1000, whole: 1000 },
+        label: Label { first: 1, last: 1, file_line: 8 },
+      },
     ],
   }
 

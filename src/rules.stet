@@ -29,7 +29,7 @@ pub spec fn is_line(part: Part, start: Int, run: Run) -> Bool {
 }
 
 pub spec fn has_time_to_turn(part: Part, barline: Int) -> Bool {
-  part.measures.get(barline - 1) is some(measure) and measure.rest_after >= part.turn_time
+  part.measures.get(barline - 1) is some(measure) and measure.rest.whole >= part.turn_time
 }
 
 // The next line goes on from where this one ends, either just below it or at the top of the next
@@ -129,7 +129,7 @@ pub proof fn never_hurries_a_turn(part: Part, lines: [Line], next: Int) {
 
   spec skipped = if part.first_side == :left { 1 } else { 0 }
   claim if (skipped + lines[..next].count(line => line.place.row == 0)) % 2 == 1 {
-    part.measures[lines[next].place.barline - 1].rest_after >= part.turn_time
+    part.measures[lines[next].place.barline - 1].rest.whole >= part.turn_time
   }
 
   prove every i in 0..lines.size {

@@ -3,6 +3,7 @@
 import random { Rng }
 import ./part { Label, Measure, Part }
 import ./samples { draw_part, pick }
+import ./timing { Rest }
 
 pub data SampleFile { lines: List<Text>, part: Part }
 
@@ -83,11 +84,14 @@ fn Copyist.write_measure(edit self, width: Int) -> Label {
   Label { first: @next_number - count, last: @next_number - 1, file_line: @lines.size }
 }
 
-fn silence_around(ticks: [Tick], barline: Int) -> Int {
+fn silence_around(ticks: [Tick], barline: Int) -> Rest {
   var from = barline, to = barline
   while from > 0 and ticks[from - 1].is_silent { from -= 1 }
   while to < ticks.size and ticks[to].is_silent { to += 1 }
-  ticks[from..to].sum(tick => tick.ninths) / 9
+  Rest {
+    before: ticks[from..barline].sum(tick => tick.ninths) / 9,
+    whole: ticks[from..to].sum(tick => tick.ninths) / 9,
+  }
 }
 
 pub fn draw_file(edit rng: Rng) -> SampleFile {
@@ -114,12 +118,12 @@ pub fn draw_file(edit rng: Rng) -> SampleFile {
 
   measures = List.filled_by(written.size, index => Measure {
     width: shape.measures[index].width,
-    rest_after: silence_around(copyist.ticks, written[index].1),
+    rest: silence_around(copyist.ticks, written[index].1),
     label: written[index].0,
   })
 
   // The player needs exactly as long as one of the rests, or a millisecond more.
-  turn_time = Int(pick(edit rng, measures).rest_after) + rng.between(0, 1)
+  turn_time = Int(pick(edit rng, measures).rest.whole) + rng.between(0, 1)
   SampleFile {
     lines: copyist.lines + settings + ["turn {thousandths(turn_time)}"],
     part: Part { ..shape, turn_time, measures },

@@ -1,9 +1,10 @@
 // Parts for the tests of several modules.
 import random { Rng }
 import ./part { Label, Measure, Part, Side }
+import ./timing { Rest }
 
 // Lines are 100 mm wide and 10 mm high, and take 80 to 125 mm of music. A turn needs 3 seconds.
-// Each measure is its width in millimeters, and the seconds of rest after it.
+// Each measure is its width in millimeters, and the seconds of rest that it ends with.
 pub fn sample_part(measures: [(Int, Int)], lines_per_page: Int = 2) -> Part {
   Part {
     page_width: 100_000,
@@ -15,7 +16,7 @@ pub fn sample_part(measures: [(Int, Int)], lines_per_page: Int = 2) -> Part {
     first_side: :right,
     measures: List.filled_by(measures.size, index => Measure {
       width: measures[index].0 * 1000,
-      rest_after: i128(measures[index].1 * 1000),
+      rest: Rest { before: measures[index].1 * 1000, whole: measures[index].1 * 1000 },
       label: Label { first: index + 1, last: index + 1, file_line: index + 11 },
     }),
   }
@@ -47,6 +48,10 @@ pub fn SmallPart.part(self) -> Part {
 
 pub fn pick<T: Copy>(edit rng: Rng, choices: [T]) -> T { choices[rng.below(choices.size)] }
 
+fn draw_rest(edit rng: Rng, need: Int) -> Int {
+  max(pick(edit rng, [0, need / 2, need - 1, need - 1, need, need + 1]), 0)
+}
+
 // Draws a small part with any size of page and any limits. Most of its lengths are multiples of one
 // unit, so that layouts often tie and lines land on a limit, or miss it by the least that they can.
 pub fn draw_part(edit rng: Rng) -> Part {
@@ -62,11 +67,11 @@ pub fn draw_part(edit rng: Rng) -> Part {
   for number in 1..=min(rng.between(1, 10), 7) {
     error = if is_ragged { rng.between(-1, 1) } else { 0 }
     units = if rng.chance(0.01) { 19 } else { rng.between(least_units, page_units) }
-    rest =
-      pick(edit rng, [0, turn_time / 2, turn_time - 1, turn_time - 1, turn_time, turn_time + 1])
+    whole = draw_rest(edit rng, turn_time)
+    before = if rng.chance(0.5) { whole } else { min(draw_rest(edit rng, turn_time), whole) }
     measures.push(Measure {
       width: unit * units + error,
-      rest_after: max(rest, 0),
+      rest: Rest { before, whole },
       label: Label { first: number, last: number, file_line: number + 10 },
     })
   }
@@ -110,7 +115,7 @@ pub fn judge(part: Part, candidate: [After]) -> i128? {
     if lines * part.line_height > part.page_height { return none }
     if after == :new_line or is_last { continue }
 
-    if page % 2 == 1 and part.measures[index].rest_after < part.turn_time { return none }
+    if page % 2 == 1 and part.measures[index].rest.whole < part.turn_time { return none }
     total += ((part.page_height / part.line_height - lines) * part.line_height).pow(2)
     lines = 0
     page += 1

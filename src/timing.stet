@@ -15,6 +15,10 @@ pub data Span { beats: Fraction, tempo: Tempo, is_rest: Bool }
 // the rounding never changes whether a rest is long enough.
 pub type Milliseconds = i128
 
+// The unbroken silence that touches a barline: how much of it comes before the barline, and its
+// whole length, on both sides.
+pub data Rest { before: Milliseconds, whole: Milliseconds }
+
 pub spec fn Span.sound(self) -> Sound {
   Sound { beats: @beats.value(), tempo: @tempo, is_rest: @is_rest }
 }
@@ -27,26 +31,26 @@ fn Span.milliseconds(self) -> Fraction {
   @beats.times(Fraction(60_000_000, @tempo))
 }
 
-// Returns, for each measure, the length of the unbroken silence that touches its closing barline.
-// That silence may run through any number of measures before the barline and after it.
-pub fn rests_after(measures: [List<Span>]) -> List<Milliseconds> {
+// Returns the rest at each measure's closing barline. It may run through any number of measures
+// before the barline and after it.
+pub fn rests_after(measures: [List<Span>]) -> List<Rest> {
   spec music = measures.map(spans => as_sounds(spans))
   claim result.size == measures.size
-  claim every index, rest in result { silence_at(music, index + 1).rounds_down_to(rest) }
+  claim every index, rest in result { silence_at(music, index + 1).rounds_down_to(rest.whole) }
 
   // The silence so far is the sounds from `start` to `end`.
   spec sounds = sounds_before(music, music.size)
   spec var start = 0
   spec var end = 0
-  var rests = List<Milliseconds>(), silence = Fraction(0)
+  var befores = List<Milliseconds>(), wholes = List<Milliseconds>(), silence = Fraction(0)
   for barlines_passed, spans in measures {
     // Each barline that's been passed has its rest, or is in the silence so far.
-    invariant is_timed(music, rests, barlines_passed, start, end)
+    invariant is_timed(music, wholes, barlines_passed, start, end)
 
     proof measure_is_in_place(music, barlines_passed)
     for index, span in spans {
       invariant end == sounds_before(music, barlines_passed).size + index
-      invariant is_timed(music, rests, barlines_passed, start, end)
+      invariant is_timed(music, wholes, barlines_passed, start, end)
       invariant is_silent(sounds, start, end) and not is_rest_at(sounds, start - 1)
 
       // Nothing is rounded until the silence ends.
@@ -69,19 +73,21 @@ pub fn rests_after(measures: [List<Span>]) -> List<Milliseconds> {
       } else {
         // A note ends the silence, which belongs to every barline since the last note.
         proof silence_is_shared(music, start, end)
-        rests.grow_to(barlines_passed, round_down(silence))
+        wholes.grow_to(barlines_passed, round_down(silence))
         silence = Fraction(0)
         spec start = end + 1
       }
 
       spec end += 1
     }
+
+    befores.push(round_down(silence))
   }
 
   // The end of the part ends a silence, as a note does.
   proof silence_is_shared(music, start, end)
-  rests.grow_to(measures.size, round_down(silence))
-  rests
+  wholes.grow_to(measures.size, round_down(silence))
+  List.filled_by(measures.size, index => Rest { before: befores[index], whole: wholes[index] })
 }
 
 fn round_down(silence: Fraction) -> Milliseconds {

@@ -6,27 +6,46 @@ fn rest(beats: Size, tempo: Size = 60, per: Size = 1) -> Span {
   Span { beats: Fraction(beats, per), tempo: tempo * 1000, is_rest: true }
 }
 
+fn wholes(measures: [List<Span>]) -> List<i128> { rests_after(measures).map(found => found.whole) }
+
+fn befores(measures: [List<Span>]) -> List<i128> {
+  rests_after(measures).map(found => found.before)
+}
+
 test "a rest that doesn't touch a barline is no use to it" {
-  expect rests_after([[play(1), rest(2), play(1)], [play(4)]]) == [0, 0]
+  expect wholes([[play(1), rest(2), play(1)], [play(4)]]) == [0, 0]
 }
 
 test "a rest counts on both sides of the barline" {
-  expect rests_after([[play(3), rest(1)], [rest(2), play(2)], [rest(1), play(3)]])
-    == [3000, 1000, 0]
+  expect wholes([[play(3), rest(1)], [rest(2), play(2)], [rest(1), play(3)]]) == [3000, 1000, 0]
 }
 
 test "each barline in a long rest gets all of it" {
-  expect rests_after([[rest(4)], [rest(4)], [play(4)], [rest(4)]]) == [8000, 8000, 4000, 4000]
+  expect wholes([[rest(4)], [rest(4)], [play(4)], [rest(4)]]) == [8000, 8000, 4000, 4000]
 }
 
 test "each beat of a rest is timed at its own tempo" {
-  expect rests_after([[play(2), rest(1, 120), rest(1, 30)], [rest(3, 180), play(1)]]) == [3500, 0]
+  expect wholes([[play(2), rest(1, 120), rest(1, 30)], [rest(3, 180), play(1)]]) == [3500, 0]
 }
 
 test "thirds of a second add up to a whole one, and anything less doesn't" {
   third = rest(1, 60, per: 3)
-  expect rests_after([[play(1), third, third], [third, play(1)]]) == [1000, 0]
-  expect rests_after([[play(1), rest(999_998, 60, per: 999_999)]]) == [999]
+  expect wholes([[play(1), third, third], [third, play(1)]]) == [1000, 0]
+  expect wholes([[play(1), rest(999_998, 60, per: 999_999)]]) == [999]
+}
+
+test "there's no rest before a barline that follows a note" {
+  expect befores([[rest(3), play(1)], [rest(4)]]) == [0, 4000]
+}
+
+test "the rest before a barline may have begun in an earlier measure, at another tempo" {
+  expect befores([[play(3), rest(1)], [rest(4, 120)], [rest(1, 30)], [rest(2), play(2)]])
+    == [1000, 3000, 5000, 0]
+}
+
+test "rounding the rest before one barline takes nothing from the next" {
+  third = rest(1, 60, per: 3)
+  expect befores([[play(1), third], [third], [third], [third]]) == [333, 666, 1000, 1333]
 }
 
 // A twelfth of a beat at each of these tempos lasts a whole number of ninths of a millisecond.
@@ -59,7 +78,10 @@ test "agrees with listening outward from each barline, tick by tick" (
     var from = barline, to = barline
     while from > 0 and ticks[from - 1].is_silent { from -= 1 }
     while to < ticks.size and ticks[to].is_silent { to += 1 }
-    i128(ticks[from..to].sum(tick => tick.ninths) / 9)
+    Rest {
+      before: ticks[from..barline].sum(tick => tick.ninths) / 9,
+      whole: ticks[from..to].sum(tick => tick.ninths) / 9,
+    }
   })
 
   expect rests_after(measures) == expected
