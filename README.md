@@ -11,7 +11,7 @@ Build it with `stet build`, which writes tmp/main. Then give it a part file, or 
       measures 0-4   stretched 3.7%
       measures 5-8   stretched 4.9%
       measures 9-12  stretched 3.7%
-      TURN after measure 12, in a rest of 4 s
+      TURN after measure 12, in a rest of 4 s (only 2.5 s before the turn)
 
     Page 2 (left), 3 of 3 lines
       measures 13-16  stretched 6.3%
@@ -64,6 +64,9 @@ The music is given in order:
 
 - **Turns.** Only a right-hand page ends with a turn. The rest there is the whole unbroken silence
   that touches the barline, before it and after it, with each beat timed at its own tempo.
+- **Remarks.** A player can't see the rest that's on the next page. So where the rest before a turn
+  is shorter than they need, the TURN line gives it, as in "(only 2.5 s before the turn)". Print a
+  warning at the foot of that page.
 - **Lines.** Each fills the page's width, but a short last line keeps its natural width.
 - **Pages.** A page may be short, down to one line, but is never blank. If the first turn is the
   trouble, try `first-page left`.

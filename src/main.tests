@@ -33,7 +33,7 @@ test "prints the plan for a file, or for standard input" with scenarios {
   plan = """
     Page 1 (right), 1 of 2 lines
       measures 1-2  stretched 11.1%
-      TURN after measure 2, in a rest of 3 s
+      TURN after measure 2, in a rest of 3 s (only 1 s before the turn)
 
     Page 2 (left), 2 of 2 lines
       measure 3     natural width
@@ -58,9 +58,98 @@ const horn_example: [u8] = embed "../examples/horn.part"
 test "the README's example turns where the orchestra slows down" with scenarios {
   with_tool(() => {
     plan = run_command("-", input: horn_example.utf8_lossy()).stdout
-    expect plan.contains("  TURN after measure 12, in a rest of 4 s\n")
+    expect plan.contains("  TURN after measure 12, in a rest of 4 s (only 2.5 s before the turn)\n")
     expect plan.ends_with("3 pages, 1 turn, unevenness 416\n")
   })
+}
+
+fn expect_plan(input: Str, plan: Str) {
+  expect run_command("-", input: input) == CommandResult { stdout: "{plan}\n" }
+}
+
+// The most even layout has its only rest at the top of the second page.
+const rest_overleaf = """
+  page 100 x 40
+  line-height 20
+  stretch 30%
+  squeeze 25%
+  turn 3
+  beats 4
+  tempo 120
+  measure 50 play 4
+  measure 50 play 4
+  measure 50 play 4
+  measure 50 play 4
+  multirest 20 measures 4
+  measure 40 play 4
+  measure 40 play 4
+  """
+
+test "a turn straight after a note is pointed out" with scenarios {
+  plan = """
+    Page 1 (right), 2 of 2 lines
+      measures 1-2  natural width
+      measures 3-4  natural width
+      TURN after measure 4, in a rest of 8 s (only 0 s before the turn)
+
+    Page 2 (left), 1 of 2 lines
+      measures 5-10  natural width
+
+    2 pages, 1 turn, unevenness 0
+    """
+
+  with_tool(() => expect_plan(rest_overleaf, plan))
+}
+
+// A page holds one line, of 100 mm.
+fn on_small_pages(lines: [Str]) -> Text {
+  "page 100 x 20\nline-height 20\nstretch 10%\nsqueeze 10%\n{lines.join("\n")}\n"
+}
+
+fn plan_of_two_measures(rest: Str) -> Text {
+  """
+    Page 1 (right), 1 of 1 line
+      measure 1  natural width
+      TURN after measure 1, in a rest of {rest}
+
+    Page 2 (left), 1 of 1 line
+      measure 2  natural width
+
+    2 pages, 1 turn, unevenness 0
+    """
+}
+
+test "exactly enough rest before a turn gets no remark" with scenarios {
+  // Two thirds of a second, and then one third.
+  input = on_small_pages([
+    "turn 1",
+    "beats 4",
+    "tempo 90",
+    "measure 100 play 2 rest 1 tempo 180 rest 1",
+    "measure 100 rest 3 play 1",
+  ])
+
+  with_tool(() => expect_plan(input, plan_of_two_measures("2 s")))
+}
+
+test "a hair too little rest before a turn is pointed out, and rounded down" with scenarios {
+  input = on_small_pages([
+    "turn 3",
+    "beats 4",
+    "tempo 60.001",
+    "measure 100 play 1 rest 3",
+    "tempo 60",
+    "measure 100 rest 2 play 2",
+  ])
+
+  plan = plan_of_two_measures("4.999 s (only 2.999 s before the turn)")
+  with_tool(() => expect_plan(input, plan))
+}
+
+test "a player who needs no time gets no remark" with scenarios {
+  input =
+    on_small_pages(["turn 0", "beats 4", "tempo 60", "measure 100 play 4", "measure 100 play 4"])
+  with_tool(() => expect_plan(input, plan_of_two_measures("0 s")))
 }
 
 test "a comment needn't be in UTF-8" with scenarios {
@@ -223,6 +312,12 @@ fn expected_spacing(part: Part, start: Int, end: Int) -> Text {
   "{if gap > 0 { "stretched" } else { "squeezed" }} {tenths / 10}.{tenths % 10}%"
 }
 
+fn expected_turn(part: Part, last: Measure) -> Text {
+  turn = "TURN after measure {last.label.last}, in a rest of {shown(last.rest.whole, 3)} s"
+  if last.rest.before >= part.turn_time { return turn }
+  "{turn} (only {shown(last.rest.before, 3)} s before the turn)"
+}
+
 // The lines of the plan for one of the model's layouts, with single spaces between their words.
 fn expected_plan(part: Part, candidate: [After]) -> List<Text> {
   var plan = List<Text>(), page = List<Text>(), start = 0, pages = 0, turns = 0
@@ -241,8 +336,7 @@ fn expected_plan(part: Part, candidate: [After]) -> List<Text> {
     page.clear()
     if is_right and end < candidate.size {
       turns += 1
-      last = part.measures[index]
-      plan.push("TURN after measure {last.label.last}, in a rest of {shown(last.rest.whole, 3)} s")
+      plan.push(expected_turn(part, part.measures[index]))
     }
 
     plan.push("")

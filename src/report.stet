@@ -23,8 +23,7 @@ pub fn describe_layout(part: Part, layout: Layout) -> Text {
     rows.clear()
     if line.place.side == :right and next is not none {
       turns += 1
-      rest = seconds(part.rest_at(line.run.end))
-      text.add("  TURN {name_barline(part, line.run.end)}, in a rest of {rest}\n")
+      text.add(describe_turn(part, line.run.end))
     }
 
     text.add("\n")
@@ -32,6 +31,13 @@ pub fn describe_layout(part: Part, layout: Layout) -> Text {
 
   counts = "{pages.with_noun("page", "pages")}, {turns.with_noun("turn", "turns")}"
   "{text}{counts}, unevenness {decimal(layout.unevenness, places: 6)}\n"
+}
+
+// A player can't see the rest that's on the next page, so a turn that needs it is pointed out.
+fn describe_turn(part: Part, barline: Size) -> Text {
+  before = part.measures[barline - 1].rest.before
+  remark = if before < part.turn_time { " (only {seconds(before)} before the turn)" } else { "" }
+  "  TURN {name_barline(part, barline)}, in a rest of {seconds(part.rest_at(barline))}{remark}\n"
 }
 
 // The first line names the passage, and the others say why it's in the way.
