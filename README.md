@@ -38,7 +38,7 @@ It exits with 0 for a plan, 1 if there's no layout, 2 for a mistake in the file 
 Each line says one thing, and `#` begins a comment. Lengths are in millimeters. Numbers are below a
 million, with up to three decimal places, and beats may also be fractions, such as `2/3`.
 
-These settings are given once each, and only the last is optional:
+These settings are given once each, anywhere in the file. Only the last two are optional:
 
 | Setting | Meaning |
 |-|-|
@@ -48,6 +48,7 @@ These settings are given once each, and only the last is optional:
 | `squeeze 10%` | How much narrower, below 100% |
 | `turn 3` | The seconds that the player needs for a turn |
 | `first-page left` | The side that the music starts on, which is otherwise `right` |
+| `count-rest before` | Count only the rest before a turn. It's otherwise `both`, for both sides of the barline |
 
 The music is given in order:
 
@@ -63,10 +64,11 @@ The music is given in order:
 ## How it chooses
 
 - **Turns.** Only a right-hand page ends with a turn. The rest there is the whole unbroken silence
-  that touches the barline, before it and after it, with each beat timed at its own tempo.
+  that touches the barline, before it and after it, with each beat timed at its own tempo. With
+  `count-rest before`, it's only the silence that ends at the barline, in plans and in refusals.
 - **Remarks.** A player can't see the rest that's on the next page. So where the rest before a turn
   is shorter than they need, the TURN line gives it, as in "(only 2.5 s before the turn)". Print a
-  warning at the foot of that page.
+  warning at the foot of that page, or rule such turns out with `count-rest before`.
 - **Lines.** Each fills the page's width, but a short last line keeps its natural width.
 - **Pages.** A page may be short, down to one line, but is never blank. If the first turn is the
   trouble, try `first-page left`.

@@ -4,7 +4,7 @@ import tasks
 import server/scenarios { CommandResult, run_command, start_command, write_file }
 import ./part { Measure, Part }
 import ./sample_files { draw_file }
-import ./samples { After, judge, most_even_candidates }
+import ./samples { After, counted_rest, judge, most_even_candidates }
 
 const short_part = """
   page 100 x 20
@@ -98,7 +98,38 @@ test "a turn straight after a note is pointed out" with scenarios {
     2 pages, 1 turn, unevenness 0
     """
 
-  with_tool(() => expect_plan(rest_overleaf, plan))
+  with_tool(() => {
+    expect_plan(rest_overleaf, plan)
+    expect_plan(rest_overleaf + "\ncount-rest both", plan)
+  })
+}
+
+test "counting only the rest before a turn keeps it on the page that's turned" with scenarios {
+  plan = """
+    Page 1 (right), 2 of 2 lines
+      measures 1-2  natural width
+      measures 3-8  squeezed 16.7%
+      TURN after measure 8, in a rest of 8 s
+
+    Page 2 (left), 1 of 2 lines
+      measures 9-10  natural width
+
+    2 pages, 1 turn, unevenness 400
+    """
+
+  with_tool(() => expect_plan(rest_overleaf.replace("beats", "count-rest before\nbeats"), plan))
+}
+
+test "a count-rest that's unknown or repeated ends with 2" with scenarios {
+  (setting, message) = each(
+    ("count-rest after", `line 6: expected before or both, but found "after"`),
+    ("count-rest before\ncount-rest before", `line 7: "count-rest" is given twice`),
+  )
+
+  with_tool(() => {
+    expect run_command("-", input: rest_overleaf.replace("beats", "{setting}\nbeats"))
+      == CommandResult { exit_code: 2, stderr: "pageturn: {message}\n" }
+  })
 }
 
 // A page holds one line, of 100 mm.
@@ -123,6 +154,7 @@ test "exactly enough rest before a turn gets no remark" with scenarios {
   // Two thirds of a second, and then one third.
   input = on_small_pages([
     "turn 1",
+    "count-rest both",
     "beats 4",
     "tempo 90",
     "measure 100 play 2 rest 1 tempo 180 rest 1",
@@ -150,6 +182,36 @@ test "a player who needs no time gets no remark" with scenarios {
   input =
     on_small_pages(["turn 0", "beats 4", "tempo 60", "measure 100 play 4", "measure 100 play 4"])
   with_tool(() => expect_plan(input, plan_of_two_measures("0 s")))
+}
+
+test "the rest before a turn may have begun on an earlier page" with scenarios {
+  input = on_small_pages([
+    "turn 3",
+    "first-page left",
+    "beats 2",
+    "tempo 120",
+    "measure 100 play 1 rest 1",
+    "measure 50 rest 2",
+    "measure 50 tempo 80 rest 2",
+    "measure 100 rest 1 play 1",
+    "count-rest before",
+  ])
+
+  plan = """
+    Page 1 (left), 1 of 1 line
+      measure 1  natural width
+
+    Page 2 (right), 1 of 1 line
+      measures 2-3  natural width
+      TURN after measure 3, in a rest of 3 s
+
+    Page 3 (left), 1 of 1 line
+      measure 4  natural width
+
+    3 pages, 1 turn, unevenness 0
+    """
+
+  with_tool(() => expect_plan(input, plan))
 }
 
 test "a comment needn't be in UTF-8" with scenarios {
@@ -185,7 +247,28 @@ test "a rest in the middle of a line is no place to turn" with scenarios {
   with_tool(() => expect_no_layout(short_part + "\nmeasure 100 play 4", reason))
 }
 
+test "a refusal says so if only the rest before a turn is counted" with scenarios {
+  input = on_small_pages([
+    "turn 3",
+    "count-rest before",
+    "beats 4",
+    "tempo 60",
+    "measure 100 play 2 rest 2",
+    "measure 100 rest 3 play 1",
+  ])
+
+  reason = """
+    there's nowhere to turn in measures 1-2 (lines 9-10 of the file)
+      No turn can be reached from the start, and the pages are full after measure 1.
+      A turn needs 3 s. Where a right-hand page can end, the longest rest is 2 s, after measure 1.
+      Only the rest before a turn is counted.
+    """
+
+  with_tool(() => expect_no_layout(input, reason))
+}
+
 test "measures that make no line are pointed out" with scenarios {
+  input = short_part + each("", "\ncount-rest before")
   too_wide = """
     there's no room on a line for measures 5-7 (line 12 of the file)
       Its width is 125.001 mm. A line takes 80 mm to 125 mm of music.
@@ -198,8 +281,8 @@ test "measures that make no line are pointed out" with scenarios {
     """
 
   with_tool(() => {
-    expect_no_layout(short_part.replace("multirest 30", "multirest 125.001"), too_wide)
-    expect_no_layout(short_part.replace("multirest 30", "multirest 90"), no_line)
+    expect_no_layout(input.replace("multirest 30", "multirest 125.001"), too_wide)
+    expect_no_layout(input.replace("multirest 30", "multirest 90"), no_line)
   })
 }
 
@@ -312,9 +395,11 @@ fn expected_spacing(part: Part, start: Int, end: Int) -> Text {
   "{if gap > 0 { "stretched" } else { "squeezed" }} {tenths / 10}.{tenths % 10}%"
 }
 
-fn expected_turn(part: Part, last: Measure) -> Text {
-  turn = "TURN after measure {last.label.last}, in a rest of {shown(last.rest.whole, 3)} s"
-  if last.rest.before >= part.turn_time { return turn }
+fn expected_turn(part: Part, barline: Int) -> Text {
+  last = part.measures[barline - 1]
+  rest = shown(counted_rest(part, barline), 3)
+  turn = "TURN after measure {last.label.last}, in a rest of {rest} s"
+  if part.count_rest == :before or last.rest.before >= part.turn_time { return turn }
   "{turn} (only {shown(last.rest.before, 3)} s before the turn)"
 }
 
@@ -336,7 +421,7 @@ fn expected_plan(part: Part, candidate: [After]) -> List<Text> {
     page.clear()
     if is_right and end < candidate.size {
       turns += 1
-      plan.push(expected_turn(part, part.measures[index]))
+      plan.push(expected_turn(part, end))
     }
 
     plan.push("")
@@ -370,7 +455,7 @@ fn expected_no_turn(part: Part, passage: obstacle.NoTurn) -> List<Text> {
     else => "The latest turn that can be reached is {expected_barline(part, passage.last_turn)}"
   }
 
-  rest = part.measures[passage.longest_rest - 1].rest.whole
+  rest = counted_rest(part, passage.longest_rest)
   best = if rest == 0 {
     ", and there's no rest where a right-hand page can end"
   } else {
@@ -404,7 +489,9 @@ fn expected_refusal(part: Part) -> List<Text> {
         + "at {expected_width(part, start, end - 1)}.",
       "Too much: {expected_names(part, start, end)}, at {expected_width(part, start, end)}.",
     ]
-    :no_turn(passage) => expected_no_turn(part, passage)
+    :no_turn(passage) if part.count_rest == :both => expected_no_turn(part, passage)
+    :no_turn(passage) =>
+      expected_no_turn(part, passage) + ["Only the rest before a turn is counted."]
   }
 }
 

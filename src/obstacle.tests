@@ -1,6 +1,6 @@
 import random
 import ./layout
-import ./samples { After, SmallPart, all_candidates, draw_part, judge, sample_part }
+import ./samples { After, SmallPart, all_candidates, counted_rest, draw_part, judge, sample_part }
 
 test "a measure that's too wide for any line" {
   expect find(sample_part([(125, 3), (126, 3), (100, 0)])) == :too_wide(1)
@@ -41,9 +41,7 @@ fn first_bad_turn(part: Part, candidate: [After]) -> (Int, Int) {
   var is_right = part.first_side == :right, last_good = 0
   for index, after in candidate {
     if after != :new_page { continue }
-    if is_right and part.measures[index].rest.whole < part.turn_time {
-      return (last_good, index + 1)
-    }
+    if is_right and counted_rest(part, index + 1) < part.turn_time { return (last_good, index + 1) }
 
     if is_right { last_good = index + 1 }
     is_right = not is_right
@@ -86,10 +84,10 @@ fn expected_no_turn(part: Part, candidates: [List<After>]) -> NoTurn {
   last_turn = stops.map(stop => stop.0).max() else panic("there's a candidate")
   bad_turns = stops.map(stop => stop.1).filter(barline => barline > last_turn)
   reach = bad_turns.max() else panic("a bad turn follows the last good one")
-  longest_rest = bad_turns.max_by(barline => (part.measures[barline - 1].rest.whole, barline))
+  longest_rest = bad_turns.max_by(barline => (counted_rest(part, barline), barline))
     else panic("there's a bad turn")
   stranded = List.filled_by(reach, barline => barline).last_where(barline => {
-    barline > last_turn and part.measures[barline - 1].rest.whole >= part.turn_time
+    barline > last_turn and counted_rest(part, barline) >= part.turn_time
   })
 
   NoTurn { last_turn, reach, longest_rest, stranded: stranded.map(barline => Size(barline)) }

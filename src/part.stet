@@ -17,6 +17,9 @@ pub table opposite(side: Side) -> Side {
   :right => :left
 }
 
+// Which of a barline's rest counts toward a turn: what comes before it, or what's on both sides.
+pub type CountRest = before | both
+
 // A multi-measure rest is printed as one symbol, so it's one Measure. `rest` is the one at its
 // closing barline.
 pub data Measure { width: Length, rest: Rest, label: Label }
@@ -32,6 +35,7 @@ pub data Part {
   stretch: Stretch,
   squeeze: Squeeze,
   turn_time: Milliseconds,
+  count_rest: CountRest,
   first_side: Side,
   measures: List<Measure>,
 } where line_height <= page_height and measures.size > 0
@@ -95,10 +99,15 @@ pub fn Part.printed_width(self, run: Run) -> Int {
   if run.end == @measures.size { min(run.width, @page_width) } else { @page_width }
 }
 
+// The rest that counts toward a turn at the barline.
 pub fn Part.rest_at(self, barline: Size) -> Milliseconds {
   require 1 <= barline <= @measures.size
 
-  @measures[barline - 1].rest.whole
+  rest = @measures[barline - 1].rest
+  match @count_rest {
+    :before => rest.before
+    :both => rest.whole
+  }
 }
 
 // A left-hand page faces the next one, so only a right-hand page ends with a turn.

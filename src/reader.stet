@@ -4,7 +4,7 @@ part proofs/reader
 import unicode
 import ./fraction { Fraction }
 import ./notation { Score, score_of, sounds_of, tempo_at, words_of }
-import ./part { Label, Length, Measure, Part, Side, Squeeze, Stretch }
+import ./part { CountRest, Label, Length, Measure, Part, Side, Squeeze, Stretch }
 import ./ratio { Ratio }
 import ./timing { Span, Tempo, as_sounds }
 import ./words { Mistake, Words, expected }
@@ -19,6 +19,7 @@ data Draft {
   stretch: Stretch? = none,
   squeeze: Squeeze? = none,
   turn_time: Int? = none,
+  count_rest: CountRest? = none,
   first_side: Side? = none,
   beats: Fraction? = none,
   tempo: Tempo? = none,
@@ -55,6 +56,7 @@ fn Draft.read_line(edit self, line: Str, file_line: Int) {
     "stretch" => set_once(edit @stretch, keyword, words.percentage())
     "squeeze" => set_once(edit @squeeze, keyword, read_squeeze(edit words))
     "turn" => set_once(edit @turn_time, keyword, words.number("a time in seconds"))
+    "count-rest" => set_once(edit @count_rest, keyword, read_count_rest(edit words))
     "first-page" => set_once(edit @first_side, keyword, read_side(edit words))
     "beats" => @beats = words.beats()
     "tempo" => @tempo = read_tempo(edit words)
@@ -62,8 +64,8 @@ fn Draft.read_line(edit self, line: Str, file_line: Int) {
     "measure" => @read_measure(edit words, file_line)
     "multirest" => @read_multirest(edit words, file_line)
     else => fail expected(
-      "page, line-height, stretch, squeeze, turn, first-page, beats, tempo, number, measure or "
-        + "multirest",
+      "page, line-height, stretch, squeeze, turn, count-rest, first-page, beats, tempo, number, "
+        + "measure or multirest",
       keyword,
     )
   }
@@ -97,6 +99,10 @@ fn read_page_size(edit words: Words) -> (Length, Length) {
 
 fn read_squeeze(edit words: Words) -> Squeeze {
   Squeeze.of(words.percentage()) else fail Mistake { message: "squeeze has to be below 100%" }
+}
+
+fn read_count_rest(edit words: Words) -> CountRest {
+  words.read("before or both", word => CountRest.from_name(word))
 }
 
 fn read_side(edit words: Words) -> Side {
@@ -187,8 +193,17 @@ fn Draft.finish(self) -> Part {
     measures.push(Measure { width: written.width, rest: rests[index], label: written.label })
   }
 
-  first_side = @first_side else :right
-  Part { page_width, page_height, line_height, stretch, squeeze, turn_time, first_side, measures }
+  Part {
+    page_width,
+    page_height,
+    line_height,
+    stretch,
+    squeeze,
+    turn_time,
+    count_rest: @count_rest else :both,
+    first_side: @first_side else :right,
+    measures,
+  }
 }
 
 fn missing(example: Str) -> Mistake {

@@ -28,6 +28,7 @@ test "reads the settings and a measure" {
     stretch: 30_000,
     squeeze: 7500,
     turn_time: 2500,
+    count_rest: :both,
     first_side: :right,
     measures: [
       Measure {
@@ -93,6 +94,9 @@ test "a mistake is reported with its line" {
     ("turn 1", `"turn" is given twice`),
     ("squeeze 100%", "squeeze has to be below 100%"),
     ("stretch 30", "expected a percentage"),
+    ("count-rest after", `expected before or both, but found "after"`),
+    ("count-rest", "expected before or both, but found the end of the line"),
+    ("count-rest before both", `expected the end of the line, but found "both"`),
     ("first-page up", "expected left or right"),
     ("bar 9 play 4", "expected page, line-height"),
   )
@@ -101,9 +105,9 @@ test "a mistake is reported with its line" {
 }
 
 test "no setting may be given twice" {
-  all_settings = "{settings}first-page left\n"
-  again = all_settings.lines()[each(0..6)]
-  expect complaint(all_settings + again) == "7: \"{again.cut(' ').0}\" is given twice"
+  all_settings = "{settings}first-page left\ncount-rest both\n"
+  again = all_settings.lines()[each(0..7)]
+  expect complaint(all_settings + again) == "8: \"{again.cut(' ').0}\" is given twice"
 }
 
 test "nothing that matters has a default" {

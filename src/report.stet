@@ -97,6 +97,7 @@ fn explain_no_turn(part: Part, passage: NoTurn) -> List<Text> {
     )
   }
 
+  if part.count_rest == :before { lines.push("Only the rest before a turn is counted.") }
   lines
 }
 

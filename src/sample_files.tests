@@ -107,6 +107,10 @@ pub fn draw_file(edit rng: Rng) -> SampleFile {
     settings.push("first-page {shape.first_side.name}")
   }
 
+  if shape.count_rest == :before or rng.chance(0.5) {
+    settings.push("count-rest {shape.count_rest.name}")
+  }
+
   rng.shuffle(edit settings)
   var copyist = Copyist { rng: random.new(rng.next()) }, written = List<(Label, Int)>()
   for index, measure in shape.measures {
@@ -122,8 +126,10 @@ pub fn draw_file(edit rng: Rng) -> SampleFile {
     label: written[index].0,
   })
 
-  // The player needs exactly as long as one of the rests, or a millisecond more.
-  turn_time = Int(pick(edit rng, measures).rest.whole) + rng.between(0, 1)
+  // The player needs exactly as long as one of the rests, or as its part before the barline, or a
+  // millisecond more.
+  rest = pick(edit rng, measures).rest
+  turn_time = Int(pick(edit rng, [rest.before, rest.whole])) + rng.between(0, 1)
   SampleFile {
     lines: copyist.lines + settings + ["turn {thousandths(turn_time)}"],
     part: Part { ..shape, turn_time, measures },

@@ -1,6 +1,6 @@
 // Parts for the tests of several modules.
 import random { Rng }
-import ./part { Label, Measure, Part, Side }
+import ./part { CountRest, Label, Measure, Part, Side }
 import ./timing { Rest }
 
 // Lines are 100 mm wide and 10 mm high, and take 80 to 125 mm of music. A turn needs 3 seconds.
@@ -13,6 +13,7 @@ pub fn sample_part(measures: [(Int, Int)], lines_per_page: Int = 2) -> Part {
     stretch: 25_000,
     squeeze: 20_000,
     turn_time: 3000,
+    count_rest: :both,
     first_side: :right,
     measures: List.filled_by(measures.size, index => Measure {
       width: measures[index].0 * 1000,
@@ -84,6 +85,7 @@ pub fn draw_part(edit rng: Rng) -> Part {
     stretch: pick(edit rng, [0, 25_000, 33_333, 50_000, 100_000, 200_000, 999_999_999]),
     squeeze: pick(edit rng, [0, 0, 10_000, 20_000, 33_333, 50_000, 99_999]),
     turn_time,
+    count_rest: pick(edit rng, CountRest.all),
     first_side: pick(edit rng, Side.all),
     measures,
   }
@@ -96,6 +98,11 @@ pub type After = same_line | new_line | new_page
 pub fn all_candidates(size: Int) -> List<List<After>> {
   if size == 0 { return [[]] }
   all_candidates(size - 1).flat_map(shorter => After.all.map(after => shorter + [after]))
+}
+
+pub fn counted_rest(part: Part, barline: Int) -> i128 {
+  Rest { before, whole } = part.measures[barline - 1].rest
+  if part.count_rest == :before { before } else { whole }
 }
 
 // Returns the unevenness so far, or none if a rule is broken. The part's last measure ends its line
@@ -115,7 +122,7 @@ pub fn judge(part: Part, candidate: [After]) -> i128? {
     if lines * part.line_height > part.page_height { return none }
     if after == :new_line or is_last { continue }
 
-    if page % 2 == 1 and part.measures[index].rest.whole < part.turn_time { return none }
+    if page % 2 == 1 and counted_rest(part, index + 1) < part.turn_time { return none }
     total += ((part.page_height / part.line_height - lines) * part.line_height).pow(2)
     lines = 0
     page += 1

@@ -8,41 +8,50 @@ awk 'BEGIN {
     print "measure", 18 + i * 7919 % 28, "tempo", 60 + i % 97, (i % 40 > 35 ? "rest 4" : "play 4")
   }
 }' > part
-"$PROGRAM" part > plan
 
 # The lines follow on from each other to the last measure, and no turn is hurried.
-awk '
-  function seconds(from, to,    total, i) {
-    for (i = from; i < to; i++) total += 240 / (60 + i % 97)
-    return total
-  }
-  function rounds_down_to(exact, shown) {
-    return shown <= exact + 1e-9 && shown > exact - 0.001 - 1e-9
-  }
-  $1 == "measures" || $1 == "measure" {
-    count = split($2, ends, "-")
-    if (ends[1] != last + 1) bad = 1
-    last = ends[count]
-  }
-  $1 == "TURN" {
-    turns++
-    if ($4 + 0 != last || $9 < 3) bad = 1
-
-    # Time the rest from the recipe above: the last four of every forty measures are silent.
-    if (last % 40 != 0 && last % 40 < 36) bad = 1
-    first = int((last - 1) / 40) * 40 + 36
-    if (!rounds_down_to(seconds(first, first + 4), $9)) bad = 1
-
-    # There is a remark just where too little of that comes before the turn.
-    before = seconds(first, last)
-    if (($11 == "(only") != (before < 3 - 1e-9)) bad = 1
-    if ($11 == "(only") {
-      remarks++
-      if (!rounds_down_to(before, $12)) bad = 1
+check_plan() {
+  "$PROGRAM" "$1" > plan
+  awk -v counted="$2" '
+    function seconds(from, to,    total, i) {
+      for (i = from; i < to; i++) total += 240 / (60 + i % 97)
+      return total
     }
-  }
-  END { exit bad || last != 100000 || turns < 500 || remarks == 0 || remarks == turns }
-' plan
+    function rounds_down_to(exact, shown) {
+      return shown <= exact + 1e-9 && shown > exact - 0.001 - 1e-9
+    }
+    $1 == "measures" || $1 == "measure" {
+      count = split($2, ends, "-")
+      if (ends[1] != last + 1) bad = 1
+      last = ends[count]
+    }
+    $1 == "TURN" {
+      turns++
+      if ($4 + 0 != last || $9 < 3) bad = 1
+
+      # Time the rest from the recipe above: the last four of every forty measures are silent.
+      if (last % 40 != 0 && last % 40 < 36) bad = 1
+      first = int((last - 1) / 40) * 40 + 36
+      if (!rounds_down_to(seconds(first, counted == "before" ? last : first + 4), $9)) bad = 1
+
+      # There is a remark just where too little of that comes before the turn.
+      before = seconds(first, last)
+      if (($11 == "(only") != (before < 3 - 1e-9)) bad = 1
+      if ($11 == "(only") {
+        remarks++
+        if (!rounds_down_to(before, $12)) bad = 1
+      }
+    }
+    END {
+      if (counted == "both" && (remarks == 0 || remarks == turns)) bad = 1
+      exit bad || last != 100000 || turns < 500
+    }
+  ' plan
+}
+
+check_plan part both
+{ cat part; echo "count-rest before"; } > strict
+check_plan strict before
 
 awk 'BEGIN { for (i = 0; i < 400; i++) print "measure 30 play 4" }' >> part
 code=0
