@@ -48,6 +48,12 @@ pub fn Fraction.equals(self, other: Fraction) -> Bool {
   @numerator.mul(other.denominator).compare(other.numerator.mul(@denominator)) == 0
 }
 
+pub fn Fraction.is_zero(self) -> Bool {
+  claim result == (@value().numerator == 0)
+
+  @numerator.is_zero()
+}
+
 pub fn Fraction.floor(self) -> Nat {
   claim @value().rounds_down_to(result.value())
 
@@ -74,6 +80,7 @@ fn cancel(number: Nat, factor: Nat) -> Nat {
 expect Fraction(1, 3).plus(Fraction(1, 6)).text() == "1/2"
 expect Fraction(2, 3).times(Fraction(9, 2)).text() == "3"
 expect Fraction(0, 5).text() == "0"
+expect Fraction(0, 5).is_zero() and not Fraction(1, 5).is_zero()
 expect Fraction(2, 4).equals(Fraction(1, 2)) and not Fraction(2, 4).equals(Fraction(2, 3))
 
 test "a sum is the schoolbook one" (a: u16, b: u16, c: u16, d: u16) {

@@ -97,5 +97,7 @@ fn round_down(silence: Fraction) -> Milliseconds {
     equals_round_alike(silence.value(), exact, result)
   }
 
+  // Most notes and barlines have no silence before them, and dividing is slow.
+  if silence.is_zero() { return 0 }
   silence.floor().to_integer().to_i128() else panic("no file that fits in memory rests this long")
 }
