@@ -69,6 +69,9 @@ The music is given in order:
 - **Remarks.** A player can't see the rest that's on the next page. So where the rest before a turn
   is shorter than they need, the TURN line gives it, as in "(only 2.5 s before the turn)". Print a
   warning at the foot of that page, or rule such turns out with `count-rest before`.
+- **Only written rests count,** even where the numbers start again or after the player's last note.
+- **Repeats aren't planned,** and rests are timed in written order. So check by hand any turn inside
+  a repeated passage, or at its ends.
 - **Lines.** Each fills the page's width, but a short last line keeps its natural width.
 - **Pages.** A page may be short, down to one line, but is never blank. If the first turn is the
   trouble, try `first-page left`.

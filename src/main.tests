@@ -214,6 +214,26 @@ test "the rest before a turn may have begun on an earlier page" with scenarios {
   with_tool(() => expect_plan(input, plan))
 }
 
+test "two turns may share one silence that's shorter than both together" with scenarios {
+  input = on_small_pages([
+    "turn 3",
+    "count-rest {each("before", "both")}",
+    "beats 4",
+    "tempo 60",
+    "measure 100 play 1 rest 3",
+    "tempo 240",
+    "measure 100 rest 4",
+    "measure 100 rest 4",
+    "measure 100 play 4",
+  ])
+
+  with_tool(() => {
+    plan = run_command("-", input: input).stdout
+    expect plan.contains("  TURN after measure 3, in a rest of 5 s\n")
+    expect plan.ends_with("4 pages, 2 turns, unevenness 0\n")
+  })
+}
+
 test "a comment needn't be in UTF-8" with scenarios {
   with_tool(() => {
     write_file("latin-1", concat(["# pi", [0xf9], "\n", short_part]))
@@ -265,6 +285,19 @@ test "a refusal says so if only the rest before a turn is counted" with scenario
     """
 
   with_tool(() => expect_no_layout(input, reason))
+}
+
+test "neither a new movement nor the player's last note makes time for a turn" with scenarios {
+  (ending, why) = each(
+    ("number 1\nmeasure 100 play 4", "there's no rest where a right-hand page can end"),
+    ("measure 100 rest 4", "the longest rest is 2 s"),
+  )
+
+  input = on_small_pages(["turn 3", "beats 4", "tempo 120", "measure 100 play 4", ending])
+  with_tool(() => {
+    run = run_command("-", input: input)
+    expect run.exit_code == 1 and run.stderr.contains(why)
+  })
 }
 
 test "measures that make no line are pointed out" with scenarios {
