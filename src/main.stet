@@ -2,7 +2,7 @@
 import cli
 import io
 import ./layout
-import ./notation { score_of, turns_only_in_silence }
+import ./notation { score_of, turns_only_after_silence, turns_only_in_silence }
 import ./obstacle
 import ./obstacle_rules { is_in_the_way }
 import ./reader
@@ -42,6 +42,15 @@ fn main() -> u8 {
     any reader.read_part(text) returned written {
       written == part
         and turns_only_in_silence(score_of(text.lines(), text.lines().size), found.lines)
+    }
+  }
+
+  // If the text says "count-rest before", that much of the silence comes before each turn.
+  claim before report.describe_layout(part, found) {
+    any reader.read_part(text) returned written {
+      score = score_of(text.lines(), text.lines().size)
+      written == part
+        and (score.count_rest == :both or turns_only_after_silence(score, found.lines))
     }
   }
 

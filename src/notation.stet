@@ -1,10 +1,10 @@
 // What a part file says, for the claims. It follows README.md, and gives a meaning of
 // no interest to a file that has a mistake. None of this runs.
 import ./layout { Line }
-import ./part { Part, Side }
+import ./part { CountRest, Part, Side }
 import ./ratio { Ratio }
 import ./rules { has_time_to_turn }
-import ./silence { Sound, silence_at }
+import ./silence { Sound, silence_at, silence_before }
 
 type Number = Decimal(3)
 
@@ -39,6 +39,7 @@ pub spec data Score {
   stretch: Int = 0,
   squeeze: Int = 0,
   turn_time: Int = 0,
+  count_rest: CountRest = :both,
   first_side: Side = :right,
   beats: Ratio = Ratio { numerator: 0, denominator: 1 },
   tempo: Int = 0,
@@ -102,6 +103,7 @@ pub spec fn Score.with_line(self, words: [List<u8>]) -> Score {
     "stretch" => Score { ..self, stretch: percentage_of(value) }
     "squeeze" => Score { ..self, squeeze: percentage_of(value) }
     "turn" => Score { ..self, turn_time: thousandths_of(value) }
+    "count-rest" => Score { ..self, count_rest: if value == "before" { :before } else { :both } }
     "first-page" => Score { ..self, first_side: if value == "left" { :left } else { :right } }
     "beats" => Score { ..self, beats: beats_of(value) }
     "tempo" => Score { ..self, tempo: thousandths_of(value) }
@@ -119,8 +121,9 @@ pub spec fn score_of(lines: [List<u8>], count: Int) -> Score {
   score_of(lines, count - 1).with_line(words_of(line))
 }
 
-// The part has the score's settings and measures, and each rest is the silence at its barline,
-// rounded down to a millisecond. This says nothing about how measures are numbered.
+// The part has the score's settings and measures, and each rest has the silence at its barline and
+// the silence before it, rounded down to a millisecond. This says nothing about how measures are
+// numbered.
 pub spec fn Score.describes(self, part: Part) -> Bool {
   part.page_width == @page_width
     and part.page_height == @page_height
@@ -128,11 +131,13 @@ pub spec fn Score.describes(self, part: Part) -> Bool {
     and part.stretch == @stretch
     and part.squeeze == @squeeze
     and part.turn_time == @turn_time
+    and part.count_rest == @count_rest
     and part.first_side == @first_side
     and part.measures.size == @widths.size
     and every index, measure in part.measures {
       measure.width == @widths[index]
         and silence_at(@measures, index + 1).rounds_down_to(measure.rest.whole)
+        and silence_before(@measures, index + 1).rounds_down_to(measure.rest.before)
     }
 }
 
@@ -145,10 +150,21 @@ pub spec fn turns_only_in_silence(score: Score, lines: [Line]) -> Bool {
   }
 }
 
-// Rounding never decides a turn: the planner has time for one just where the file's exact silence
-// is as long as the player needs, or longer.
+// Wherever a new page follows a right-hand one, the player has already been silent for that long.
+pub spec fn turns_only_after_silence(score: Score, lines: [Line]) -> Bool {
+  every i in 1..lines.size {
+    if lines[i - 1].place.side == :right and lines[i].place.row == 0 {
+      silence_before(score.measures, lines[i].place.barline).is_at_least(score.turn_time)
+    }
+  }
+}
+
+// Rounding never decides a turn: the planner has time for one just where the exact silence that the
+// file counts is as long as the player needs, or longer.
 pub proof fn rounding_decides_no_turn(score: Score, part: Part, barline: Int) {
   require score.describes(part), 1 <= barline <= part.measures.size
-  claim has_time_to_turn(part, barline)
-    == silence_at(score.measures, barline).is_at_least(score.turn_time)
+  claim has_time_to_turn(part, barline) == match score.count_rest {
+    :before => silence_before(score.measures, barline).is_at_least(score.turn_time)
+    :both => silence_at(score.measures, barline).is_at_least(score.turn_time)
+  }
 }

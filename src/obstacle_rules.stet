@@ -2,7 +2,9 @@
 import ./layout { Line, Place }
 import ./obstacle { NoLine, NoTurn, Obstacle }
 import ./part { Part, Run }
-import ./rules { can_squeeze, can_stretch, has_time_to_turn, is_line, leads_to, natural_width }
+import ./rules {
+  can_squeeze, can_stretch, counted_rest, has_time_to_turn, is_line, leads_to, natural_width,
+}
 
 // The music after the barline can be broken into lines, whatever pages they'd be on.
 pub spec fn lines_can_finish(part: Part, barline: Int) -> Bool {
@@ -67,7 +69,7 @@ pub spec fn right_page_can_end(part: Part, barline: Int) -> Bool {
 
 pub spec fn rest_length(part: Part, barline: Int) -> Int {
   measure = part.measures.get(barline - 1) else return 0
-  measure.rest.whole
+  counted_rest(part, measure)
 }
 
 // The passage runs from the last turn that can be made to the last place where a right-hand page

@@ -1,7 +1,7 @@
 // What a legal layout is and how uneven it is, for the claims. None of this runs, and it shares no
 // arithmetic with the code that it judges.
 import ./layout { Line, Place }
-import ./part { Part, Run }
+import ./part { Measure, Part, Run }
 
 pub spec fn natural_width(part: Part, start: Int, end: Int) -> Int {
   if 0 <= start <= end <= part.measures.size {
@@ -28,8 +28,12 @@ pub spec fn is_line(part: Part, start: Int, run: Run) -> Bool {
     and (can_stretch(part, run.width) or run.end == part.measures.size)
 }
 
+pub spec fn counted_rest(part: Part, measure: Measure) -> Int {
+  if part.count_rest == :before { measure.rest.before } else { measure.rest.whole }
+}
+
 pub spec fn has_time_to_turn(part: Part, barline: Int) -> Bool {
-  part.measures.get(barline - 1) is some(measure) and measure.rest.whole >= part.turn_time
+  part.measures.get(barline - 1) is some(measure) and counted_rest(part, measure) >= part.turn_time
 }
 
 // The next line goes on from where this one ends, either just below it or at the top of the next
@@ -128,8 +132,9 @@ pub proof fn never_hurries_a_turn(part: Part, lines: [Line], next: Int) {
   require is_legal(part, lines), 0 < next < lines.size, lines[next].place.row == 0
 
   spec skipped = if part.first_side == :left { 1 } else { 0 }
+  spec rest = part.measures[lines[next].place.barline - 1].rest
   claim if (skipped + lines[..next].count(line => line.place.row == 0)) % 2 == 1 {
-    part.measures[lines[next].place.barline - 1].rest.whole >= part.turn_time
+    rest.whole >= part.turn_time and (part.count_rest == :both or rest.before >= part.turn_time)
   }
 
   prove every i in 0..lines.size {

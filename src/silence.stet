@@ -59,6 +59,13 @@ pub spec fn silence_at(measures: [List<Sound>], barline: Int) -> Ratio {
   duration(sounds, silence_start(sounds, at), silence_end(sounds, at))
 }
 
+// The exact length of the unbroken silence that ends at a barline, in milliseconds.
+pub spec fn silence_before(measures: [List<Sound>], barline: Int) -> Ratio {
+  sounds = sounds_before(measures, measures.size)
+  at = sounds_before(measures, barline).size
+  duration(sounds, silence_start(sounds, at), at)
+}
+
 // What would hurt a player is a note counted as rest, or a rest that's overlooked. The silence
 // that's timed touches the position and holds no note, and takes in every other stretch that does
 // the same.

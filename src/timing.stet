@@ -3,7 +3,9 @@ part proofs/timing
 
 import ./fraction { Fraction }
 import ./ratio { Ratio, equality_is_transitive, equals_have_equal_sums, equals_round_alike }
-import ./silence { Sound, duration, is_rest_at, is_silent, silence_at, sounds_before }
+import ./silence {
+  Sound, duration, is_rest_at, is_silent, silence_at, silence_before, silence_start, sounds_before,
+}
 
 // In thousandths of a beat per minute.
 pub type Tempo = Int where 1 <= it < 1_000_000_000
@@ -17,7 +19,7 @@ pub type Milliseconds = i128
 
 // The unbroken silence that touches a barline: how much of it comes before the barline, and its
 // whole length, on both sides.
-pub data Rest { before: Milliseconds, whole: Milliseconds }
+pub data Rest { before: Milliseconds, whole: Milliseconds } where before <= whole
 
 pub spec fn Span.sound(self) -> Sound {
   Sound { beats: @beats.value(), tempo: @tempo, is_rest: @is_rest }
@@ -37,6 +39,7 @@ pub fn rests_after(measures: [List<Span>]) -> List<Rest> {
   spec music = measures.map(spans => as_sounds(spans))
   claim result.size == measures.size
   claim every index, rest in result { silence_at(music, index + 1).rounds_down_to(rest.whole) }
+  claim every index, rest in result { silence_before(music, index + 1).rounds_down_to(rest.before) }
 
   // The silence so far is the sounds from `start` to `end`.
   spec sounds = sounds_before(music, music.size)
@@ -46,6 +49,8 @@ pub fn rests_after(measures: [List<Span>]) -> List<Rest> {
   for barlines_passed, spans in measures {
     // Each barline that's been passed has its rest, or is in the silence so far.
     invariant is_timed(music, wholes, barlines_passed, start, end)
+    invariant befores.size == barlines_passed
+    invariant every i, rest in befores { silence_before(music, i + 1).rounds_down_to(rest) }
 
     proof measure_is_in_place(music, barlines_passed)
     for index, span in spans {
@@ -81,6 +86,7 @@ pub fn rests_after(measures: [List<Span>]) -> List<Rest> {
       spec end += 1
     }
 
+    proof silence_begins_at(sounds, start, end)
     befores.push(round_down(silence))
   }
 

@@ -9,6 +9,7 @@ spec fn Draft.score(self) -> Score {
     stretch: @stretch else 0,
     squeeze: @squeeze else 0,
     turn_time: @turn_time else 0,
+    count_rest: @count_rest else :both,
     first_side: @first_side else :right,
     beats: if @beats is some(beats) {
       beats.value()
