@@ -3,7 +3,7 @@
 import ./layout { Line }
 import ./part { CountRest, Part, Side }
 import ./ratio { Ratio }
-import ./rules { has_time_to_turn }
+import ./rules { has_rested_before, has_time_to_turn }
 import ./silence { Sound, silence_at, silence_before }
 
 type Number = Decimal(3)
@@ -167,4 +167,11 @@ pub proof fn rounding_decides_no_turn(score: Score, part: Part, barline: Int) {
     :before => silence_before(score.measures, barline).is_at_least(score.turn_time)
     :both => silence_at(score.measures, barline).is_at_least(score.turn_time)
   }
+}
+
+// Nor does it decide whether a turn gets a remark.
+pub proof fn rounding_decides_no_remark(score: Score, part: Part, barline: Int) {
+  require score.describes(part), 1 <= barline <= part.measures.size
+  claim has_rested_before(part, barline)
+    == silence_before(score.measures, barline).is_at_least(score.turn_time)
 }

@@ -4,14 +4,33 @@ import ./layout { Layout, Line }
 import ./obstacle { NoLine, NoTurn, Obstacle }
 import ./obstacle_rules { is_in_the_way }
 import ./part { Label, Part }
-import ./rules { is_legal }
+import ./rules { has_rested_before, is_legal, turns_after }
 
 pub fn describe_layout(part: Part, layout: Layout) -> Text {
   proved require is_legal(part, layout.lines)
   claim never panics
 
+  // Every turn has its line in the plan, and no such line is written for any other barline.
+  claim every i in 0..layout.lines.size {
+    if turns_after(layout.lines, i) {
+      result.contains(describe_turn(part, layout.lines[i].run.end))
+    }
+  }
+
+  claim before describe_turn(described, barline) {
+    described == part and any i in 0..layout.lines.size {
+      turns_after(layout.lines, i) and layout.lines[i].run.end == barline
+    }
+  }
+
   var text = "", rows = List<List<Text>>(), pages = 0, turns = 0
   for index, line in layout.lines {
+    invariant every i in 0..index {
+      if turns_after(layout.lines, i) {
+        text.contains(describe_turn(part, layout.lines[i].run.end))
+      }
+    }
+
     rows.push(["  {name_measures(part, line.place.barline, line.run.end)}", spacing(part, line)])
     next = layout.lines.get(index + 1)
     if next is some(below) and below.place.row > 0 { continue }
@@ -35,6 +54,8 @@ pub fn describe_layout(part: Part, layout: Layout) -> Text {
 
 // A player can't see the rest that's on the next page, so a turn that needs it is pointed out.
 fn describe_turn(part: Part, barline: Size) -> Text {
+  claim result.ends_with(" before the turn)\n") == not has_rested_before(part, barline)
+
   before = part.measures[barline - 1].rest.before
   remark = if before < part.turn_time { " (only {seconds(before)} before the turn)" } else { "" }
   "  TURN {name_barline(part, barline)}, in a rest of {seconds(part.rest_at(barline))}{remark}\n"

@@ -36,6 +36,18 @@ pub spec fn has_time_to_turn(part: Part, barline: Int) -> Bool {
   part.measures.get(barline - 1) is some(measure) and counted_rest(part, measure) >= part.turn_time
 }
 
+// The player has already been silent for as long as they need, on reaching the barline.
+pub spec fn has_rested_before(part: Part, barline: Int) -> Bool {
+  part.measures.get(barline - 1) is some(measure) and measure.rest.before >= part.turn_time
+}
+
+// The line at `index` ends a right-hand page, and another page follows.
+pub spec fn turns_after(lines: [Line], index: Int) -> Bool {
+  0 <= index < lines.size - 1
+    and lines[index].place.side == :right
+    and lines[index + 1].place.row == 0
+}
+
 // The next line goes on from where this one ends, either just below it or at the top of the next
 // page.
 pub spec fn may_follow(part: Part, place: Place, run: Run, next: Place) -> Bool {
