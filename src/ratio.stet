@@ -42,3 +42,10 @@ pub proof fn equals_round_alike(a: Ratio, b: Ratio, whole: Int) {
   require a.equals(b), a.rounds_down_to(whole)
   claim b.rounds_down_to(whole)
 }
+
+pub proof fn sum_is_no_less(a: Ratio, added: Ratio, sum: Ratio) {
+  require added.numerator >= 0, added.denominator > 0, sum.equals(a.plus(added))
+  claim every whole: Int {
+    if a.is_at_least(whole) { sum.is_at_least(whole) }
+  }
+}

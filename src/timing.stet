@@ -2,7 +2,9 @@
 part proofs/timing
 
 import ./fraction { Fraction }
-import ./ratio { Ratio, equality_is_transitive, equals_have_equal_sums, equals_round_alike }
+import ./ratio {
+  Ratio, equality_is_transitive, equals_have_equal_sums, equals_round_alike, sum_is_no_less,
+}
 import ./silence {
   Sound, duration, is_rest_at, is_silent, silence_at, silence_before, silence_start, sounds_before,
 }
@@ -51,11 +53,13 @@ pub fn rests_after(measures: [List<Span>]) -> List<Rest> {
     invariant is_timed(music, wholes, barlines_passed, start, end)
     invariant befores.size == barlines_passed
     invariant every i, rest in befores { silence_before(music, i + 1).rounds_down_to(rest) }
+    invariant only_grows(befores, wholes, silence.value())
 
     proof measure_is_in_place(music, barlines_passed)
     for index, span in spans {
       invariant end == sounds_before(music, barlines_passed).size + index
       invariant is_timed(music, wholes, barlines_passed, start, end)
+      invariant only_grows(befores, wholes, silence.value())
       invariant is_silent(sounds, start, end) and not is_rest_at(sounds, start - 1)
 
       // Nothing is rounded until the silence ends.
@@ -65,6 +69,7 @@ pub fn rests_after(measures: [List<Span>]) -> List<Rest> {
       if span.is_rest {
         spec before = silence.value()
         silence = silence.plus(span.milliseconds())
+        proof sum_is_no_less(before, span.sound().milliseconds(), silence.value())
         proof equals_have_equal_sums(
           before,
           duration(sounds, start, end),
@@ -93,6 +98,9 @@ pub fn rests_after(measures: [List<Span>]) -> List<Rest> {
   // The end of the part ends a silence, as a note does.
   proof silence_is_shared(music, start, end)
   wholes.grow_to(measures.size, round_down(silence))
+
+  // So Rest's `where` never stops the program.
+  prove every i, before in befores { before <= wholes[i] }
   List.filled_by(measures.size, index => Rest { before: befores[index], whole: wholes[index] })
 }
 

@@ -17,6 +17,14 @@ spec fn is_timed(
     }
 }
 
+// The rest before a barline is no longer than its whole silence, or than the silence so far if that
+// hasn't ended.
+spec fn only_grows(befores: [Milliseconds], wholes: [Milliseconds], so_far: Ratio) -> Bool {
+  every i, before in befores {
+    if i < wholes.size { before <= wholes[i] } else { so_far.is_at_least(before) }
+  }
+}
+
 proof fn is_prefix(music: [List<Sound>], count: Int, later: Int) {
   require 0 <= count <= later <= music.size
   decreases later
