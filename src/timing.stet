@@ -6,7 +6,7 @@ import ./ratio {
   Ratio, equality_is_transitive, equals_have_equal_sums, equals_round_alike, sum_is_no_less,
 }
 import ./silence {
-  Sound, duration, is_rest_at, is_silent, silence_at, silence_before, silence_start, sounds_before,
+  Sound, duration, is_rest_at, is_silent, silence_at, silence_before, sounds_before,
 }
 
 // In thousandths of a beat per minute.
@@ -75,6 +75,8 @@ pub fn rests_after(measures: [List<Span>]) -> List<Rest> {
           duration(sounds, start, end),
           span.sound().milliseconds(),
         )
+
+        // The code's sum has another denominator than the schoolbook one, but the same value.
         proof equality_is_transitive(
           silence.value(),
           before.plus(span.sound().milliseconds()),
@@ -91,7 +93,6 @@ pub fn rests_after(measures: [List<Span>]) -> List<Rest> {
       spec end += 1
     }
 
-    proof silence_begins_at(sounds, start, end)
     befores.push(round_down(silence))
   }
 

@@ -58,9 +58,3 @@ proof fn silence_is_shared(music: [List<Sound>], start: Int, end: Int) {
     }
   }
 }
-
-// Listening back through a silence leads to the note before it.
-proof fn silence_begins_at(sounds: [Sound], start: Int, end: Int) {
-  require is_silent(sounds, start, end), not is_rest_at(sounds, start - 1)
-  claim silence_start(sounds, end) == start
-}
