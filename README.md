@@ -84,22 +84,30 @@ The music is given in order:
 **Reading and timing.** For any file that's accepted, it's proved that:
 
 - The planner gets the settings and the measures' widths that the text gives.
-- The rest at each barline is the whole unbroken silence that the text describes there, with each
-  beat at the tempo in force, worked out exactly and then rounded down to a millisecond. That
-  rounding never decides whether a turn is allowed.
+- The planner gets the whole unbroken silence that the text describes at each barline, and the part
+  of it that comes before the barline. Each has every beat at the tempo in force, and is worked out
+  exactly and then rounded down to a millisecond. That rounding never decides whether a turn is
+  allowed, or whether it gets a remark.
 
-**The layout.** It's proved of the layout that's passed on to be printed that:
+**The layout.** With either choice of `count-rest`, it's proved of the layout that's passed on to be
+printed that:
 
 - Every measure is on exactly one line, in order. No line passes the limits on stretching and
   squeezing, and no page holds more lines than fit.
 - Every turn is in a silence that the text makes at least as long as the player needs. Each turn is
-  judged alone, so two turns may share a silence that's shorter than both together (see NOTES.md).
+  judged alone, so two turns may share a silence that's shorter than both together.
+- With `count-rest before`, the player has already been silent for that long at the end of each page
+  that's turned.
 - Its unevenness is as defined above, and no layout that keeps those rules has less.
 - Against any other that's as even, it has the longer line where they first differ, or else stays on
   its page there.
 
-**No layout.** It's proved that the search finds none only when there is none, and that a passage in
-the way is then always found. It's the first of these that applies:
+**The remarks.** It's proved that the plan has a TURN line for every turn, and that the line ends
+with a remark just when the rest before that turn is shorter than the player needs. That no other
+text looks like a remark, and the figure in it, are only tested.
+
+**No layout.** With either choice, it's proved that the search finds none only when there is none,
+and that a passage in the way is then always found. It's the first of these that applies:
 
 - The first measure that's too wide for any line.
 - The measures just after the furthest barline that lines can reach, which are too much for a line,
@@ -125,7 +133,7 @@ that it divides both numbers. The program would stop there, and not time a rest 
   don't add up, and a stray line break, either of which could make a rest look longer than it is.
   The tests draw files, and then make slips on every line of them.
 - The numbers of the measures, and their lines in the file.
-- The words and figures that are printed, and the exit codes. For drawn files, the whole plan is
+- The other words and figures that are printed, and the exit codes. For drawn files, the whole plan is
   compared with a model that listens tick by tick and tries every layout, and the whole refusal is
   compared with the passage that was found.
 - Getting the text from the file, and that reading and timing it don't crash.
