@@ -5,23 +5,37 @@ None.
 
 ## Rules that must always hold
 1. I'm never asked to turn a page unless I'm silent there for as long as I need, at the tempos in
-   force during that rest. A rest of exactly that length is enough.
+   force during that rest. A rest of exactly that length is enough. Even between movements, only my
+   rests and the pause that I gave count.
 2. With `count-rest before`, I'm never asked to turn unless I've already been silent for as long as I
    need when I reach the end of the page.
 3. Otherwise, every turn where I haven't is pointed out in the plan, and no other is.
 4. Every measure is printed once, in order.
 5. No line is stretched or squeezed past my limits, and no page has more lines than fit on it.
-6. With either choice of `count-rest`, no layout that keeps these rules is more even than the one
-   that I get.
-7. With either choice, I'm told that there's no layout only when there's none, and I'm shown the
+6. With either choice of `count-rest`, and with or without movements, no layout that keeps these
+   rules is more even than the one that I get.
+7. In all those cases, I'm told that there's no layout only when there's none, and I'm shown the
    passage in the way.
 8. A mistake in my file is pointed out, and is never guessed around.
+9. No line holds measures of two movements, and every title has its room on the page with its
+   movement's first line.
 
 ## Other rules
 - Each turn is judged alone, so two turns may share one silence, even if it's shorter than both
   together.
-- Only written rests count, even where the numbers start again or after the player's last note. Nor
-  does `number` start a new line.
+- Only written rests and pauses count, even where a movement begins, where the numbers start again
+  or after the player's last note. Nor does `number` start a new line.
+- A pause counts as a rest at the very end of the earlier movement's last measure, so it comes
+  before a turn between the two. `pause 0` adds nothing, but is still that movement's one pause.
+- A movement's last line, if it's short, keeps its natural width and adds no unevenness. A short
+  page adds unevenness even where a movement ends.
+- A title's lines count as lines of its page, but the plan has one line for it, outside the columns.
+- A movement's first measure is number 1, unless there's a `number` since the previous measure, on
+  either side of the `movement` line.
+- Spaces and tabs separate a title's words. Control characters are Unicode's category Cc, so a
+  no-break space, a joiner or a direction mark is part of the title, and is printed as it's given.
+  A title has to be UTF-8, but the comment after it needn't be. Two movements may have one title.
+- After its first line, a refusal names each movement that has a measure in the passage, in order.
 - Repeats aren't planned, and rests are timed in written order.
 - The rest before a turn is the unbroken silence that ends at its barline, wherever that began. It's
   0 s if the page ends with a note. Rounding never decides whether it's long enough.
@@ -37,8 +51,9 @@ None.
 - A decimal may also be written as `.5`, `+4` or `4e0`.
 - `turn 0` allows a turn at any barline.
 - A gradual change of tempo has to be written as steps, and a fermata adds no time.
-- Where `number` makes the numbers jump, each range is named, as in "measures 118-120, 1-2". If a
-  refusal names a barline by a number that two measures have, it adds the line of the file.
+- Where `number` or a movement makes the numbers jump, each range is named, as in "measures 118-120,
+  1-2". If a refusal names a barline by a number that two measures have, even in different
+  movements, it adds the line of the file.
 - Pages are numbered from 1, whichever side the first is on.
 - A rest's length is shown rounded down to a millisecond, and stretch to the nearest 0.1%.
 - Only one obstacle is reported. A measure that's too wide comes first, then a passage that makes no
@@ -46,4 +61,8 @@ None.
 - Where several rests in that passage are equally the longest, or are long enough but where no
   right-hand page can end, the latest is named.
 - Only the first mistake in a file is reported. A missing setting, or a line that's taller than the
-  page, is a mistake in the whole file and has no line number.
+  page, is a mistake in the whole file and has no line number. In a part with movements, so is a
+  page that can't hold a title and one line. That message names `title-lines`, even if the line
+  alone is too tall.
+- A movement with no measures is reported at its own line, but is only found at the next `movement`
+  or the end of the file. So a mistake on a line between those comes first.
