@@ -2,7 +2,7 @@
 import cli
 import io
 import ./layout
-import ./notation { score_of, turns_only_after_silence, turns_only_in_silence }
+import ./notation { score_in, turns_only_after_silence, turns_only_in_silence }
 import ./obstacle
 import ./obstacle_rules { is_in_the_way }
 import ./reader
@@ -40,15 +40,14 @@ fn main() -> u8 {
 
   claim before report.describe_layout(part, found) {
     any reader.read_part(text) returned written {
-      written == part
-        and turns_only_in_silence(score_of(text.lines(), text.lines().size), found.lines)
+      written == part and turns_only_in_silence(score_in(text), found.lines)
     }
   }
 
   // If the text says "count-rest before", that much of the silence comes before each turn.
   claim before report.describe_layout(part, found) {
     any reader.read_part(text) returned written {
-      score = score_of(text.lines(), text.lines().size)
+      score = score_in(text)
       written == part
         and (score.count_rest == :both or turns_only_after_silence(score, found.lines))
     }
@@ -65,8 +64,7 @@ fn main() -> u8 {
     return give_up(:bad_input, "{e}")
   }
 
-  // Only a comment can hold anything but ASCII, so its encoding doesn't matter.
-  part = reader.read_part(input.utf8_lossy()) catch bad {
+  part = reader.read_part(input) catch bad {
     at_line = if bad.line is some(line) { "line {line}: " } else { "" }
     return give_up(:bad_input, "{at_line}{bad.message}")
   }

@@ -121,6 +121,12 @@ pub spec fn score_of(lines: [List<u8>], count: Int) -> Score {
   score_of(lines, count - 1).with_line(words_of(line))
 }
 
+// What a whole file says.
+pub spec fn score_in(file: [u8]) -> Score {
+  lines = file.utf8_lossy().lines()
+  score_of(lines, lines.size)
+}
+
 // The part has the score's settings and measures, and each rest has the silence at its barline and
 // the silence before it, rounded down to a millisecond. This says nothing about how measures are
 // numbered.

@@ -21,8 +21,8 @@ pub table opposite(side: Side) -> Side {
 pub type CountRest = before | both
 
 // A multi-measure rest is printed as one symbol, so it's one Measure. `rest` is the one at its
-// closing barline.
-pub data Measure { width: Length, rest: Rest, label: Label }
+// closing barline. A measure has a title if it's the first of a movement.
+pub data Measure { width: Length, rest: Rest, label: Label, title: Text? = none }
 
 // How a person finds a measure: by the numbers that it covers, or by its line in the file.
 pub data Label { first: Size, last: Size, file_line: Int }

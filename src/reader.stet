@@ -3,7 +3,7 @@ part proofs/reader
 
 import unicode
 import ./fraction { Fraction }
-import ./notation { Score, score_of, sounds_of, tempo_at, words_of }
+import ./notation { Score, score_in, score_of, sounds_of, tempo_at, words_of }
 import ./part { CountRest, Label, Length, Measure, Part, Side, Squeeze, Stretch }
 import ./ratio { Ratio }
 import ./timing { Span, Tempo, as_sounds }
@@ -23,28 +23,36 @@ data Draft {
   first_side: Side? = none,
   beats: Fraction? = none,
   tempo: Tempo? = none,
-  next_number: Int = 1,
+  next_number: Int? = none,  // from a `number` since the last measure
+  heading: Heading? = none,
   measures: List<WrittenMeasure> = [],
 }
 
-data WrittenMeasure { width: Length, spans: List<Span>, label: Label }
+// A movement that's still waiting for its first measure.
+data Heading { title: Text, file_line: Int }
 
-pub fn read_part(text: Str) -> Part {
-  claim if succeeds { score_of(text.lines(), text.lines().size).describes(result) }
+data WrittenMeasure { width: Length, spans: List<Span>, label: Label, title: Text? }
 
+pub fn read_part(file: [u8]) -> Part {
+  claim if succeeds { score_in(file).describes(result) }
+
+  // A comment's encoding doesn't matter, but a title's does, so each line's bytes are kept too.
+  text = file.utf8_lossy()
+  raw_lines = file.split('\n').list()
   var draft = Draft {}
   for index, line in text.lines() {
     invariant draft.score() == score_of(text.lines(), index)
 
-    draft.read_line(line, index + 1) catch mistake {
+    draft.read_line(line, raw_lines[index], index + 1) catch Mistake(mistake) {
       fail BadFile { line: index + 1, message: mistake.message }
     }
   }
 
+  draft.check_movement_has_measures()
   draft.finish() catch mistake { fail BadFile { line: none, message: mistake.message } }
 }
 
-fn Draft.read_line(edit self, line: Str, file_line: Int) {
+fn Draft.read_line(edit self, line: Str, raw_line: [u8], file_line: Int) {
   claim if succeeds { @score() == (old self).score().with_line(words_of(line)) }
 
   check_is_one_line(line)
@@ -61,11 +69,12 @@ fn Draft.read_line(edit self, line: Str, file_line: Int) {
     "beats" => @beats = words.beats()
     "tempo" => @tempo = read_tempo(edit words)
     "number" => @next_number = words.whole("the next measure's number", least: 0)
+    "movement" => @read_movement(edit words, raw_line, file_line)
     "measure" => @read_measure(edit words, file_line)
     "multirest" => @read_multirest(edit words, file_line)
     else => fail expected(
       "page, line-height, stretch, squeeze, turn, count-rest, first-page, beats, tempo, number, "
-        + "measure or multirest",
+        + "movement, measure or multirest",
       keyword,
     )
   }
@@ -110,6 +119,33 @@ fn read_side(edit words: Words) -> Side {
 }
 
 fn read_tempo(edit words: Words) -> Tempo { words.positive("a tempo in beats per minute") }
+
+fn Draft.read_movement(edit self, edit words: Words, raw_line: [u8], file_line: Int) {
+  @check_movement_has_measures()
+  if @measures.first() is some(first) and first.title is none {
+    fail Mistake { message: "the first \"movement\" has to come before the first measure" }
+  }
+
+  @heading = Heading { title: read_title(edit words, raw_line), file_line }
+}
+
+fn read_title(edit words: Words, raw_line: [u8]) -> Text {
+  title = words.remainder()
+  if title.is_empty() { fail expected("the movement's title", none) }
+  if raw_line.cut('#').0.utf8() is none { fail expected("the movement's title in UTF-8", title) }
+  if title.has_controls() {
+    fail expected("the movement's title without control characters", title)
+  }
+
+  title
+}
+
+// This mistake belongs to the movement's own line, and not to the one where it's found.
+fn Draft.check_movement_has_measures(self) {
+  if @heading is some(heading) {
+    fail BadFile { line: heading.file_line, message: "this movement has no measures" }
+  }
+}
 
 fn Draft.read_measure(edit self, edit words: Words, file_line: Int) {
   proved require words.taken == 1
@@ -163,9 +199,11 @@ fn Draft.read_multirest(edit self, edit words: Words, file_line: Int) {
 }
 
 fn Draft.add_measure(edit self, width: Length, take spans: List<Span>, count: Int, file_line: Int) {
-  label = Label { first: @next_number, last: @next_number + count - 1, file_line }
-  @measures.push(WrittenMeasure { width, spans, label })
-  @next_number += count
+  title = @heading.take()?.title
+  previous = if title is none and @measures.last() is some(last) { last.label.last } else { 0 }
+  first = @next_number.take() else (previous + 1)
+  label = Label { first, last: first + count - 1, file_line }
+  @measures.push(WrittenMeasure { width, spans, label, title })
 }
 
 fn Draft.beats_in_force(self) -> Fraction {
@@ -190,7 +228,8 @@ fn Draft.finish(self) -> Part {
   rests = timing.rests_after(@measures.map(measure => measure.spans))
   var measures = List<Measure>()
   for index, written in @measures {
-    measures.push(Measure { width: written.width, rest: rests[index], label: written.label })
+    WrittenMeasure { width, label, title, .. } = written
+    measures.push(Measure { width, rest: rests[index], label, title })
   }
 
   Part {

@@ -12,7 +12,7 @@ fn rests(music: Str) -> List<i128> {
   read_part(with_music(music)).measures.map(measure => measure.rest.whole)
 }
 
-fn complaint(text: Str) -> Text {
+fn complaint(text: [u8]) -> Text {
   _ = read_part(text) catch bad {
     return if bad.line is some(line) { "{line}: {bad.message}" } else { bad.message }
   }
@@ -79,6 +79,53 @@ test "measures are numbered through a pickup and a multi-measure rest" {
   expect labels.map(label => (label.first, label.last)) == [(0, 0), (1, 8), (9, 9)]
 }
 
+test "a title is the remaining words, and goes with the next measure" {
+  (written, title) = each(
+    (" II.\t Scène  aux champs  # slow", "II. Scène aux champs"),
+    ("in C# minor", "in C"),
+    ("measure 9 play 4", "measure 9 play 4"),
+    ("序\u{a0}\u{200f}\u{fffd}\r", "序\u{a0}\u{200f}\u{fffd}"),
+  )
+
+  part = read_part(with_music("movement {written}\nmultirest 9 measures 2\nmeasure 9 play 4"))
+  expect part.measures[0].title == title and part.measures[1].title is none
+}
+
+test "a title has to be UTF-8, but the comment after it needn't be" {
+  start = concat([each("", "\u{feff}"), "# ", [0xe8], "\r\n", with_music("movement Sc")])
+  end = concat([[0xe8], "ne\nmeasure 9 play 4"])
+  expect complaint(start + end)
+    == "9: expected the movement's title in UTF-8, but found \"Sc\u{fffd}ne\""
+  expect read_part(concat([start, "#", end])).measures[0].title == "Sc"
+}
+
+test "a movement is numbered from 1, unless a number since the last measure says otherwise" {
+  (heading, first) = each(
+    ("movement II", 1),
+    ("number 0\nmovement II", 0),
+    ("movement II\nnumber 0", 0),
+    ("number 6\nmovement II", 6),
+  )
+
+  music = "number 5\nmovement I\nmeasure 9 play 4\n{heading}\nmeasure 9 play 4\nmeasure 9 play 4"
+  expect read_part(with_music(music)).measures.map(measure => measure.label.first)
+    == [5, first, first + 1]
+}
+
+test "a movement with no measures is reported at its own line" {
+  (music, line) = each(
+    ("movement I", 8),
+    ("movement I\ntempo 90\nmovement II\nmeasure 9 play 4", 8),
+    ("movement I\nmovement", 8),
+    ("movement I\nmeasure 9 play 4\nmovement II\n# tacet\n", 10),
+  )
+
+  expect complaint(with_music(music)) == "{line}: this movement has no measures"
+}
+
+expect complaint(with_music("measure 9 play 4\nmovement II\nmeasure 9 play 4"))
+  == `9: the first "movement" has to come before the first measure`
+
 test "a mistake is reported with its line" {
   (music, message) = each(
     ("measure 9 play 2 rest 20", `the measure's beats add up to 22, but "beats" is 4`),
@@ -98,6 +145,10 @@ test "a mistake is reported with its line" {
     ("count-rest", "expected before or both, but found the end of the line"),
     ("count-rest before both", `expected the end of the line, but found "both"`),
     ("first-page up", "expected left or right"),
+    ("movement # I", "expected the movement's title, but found the end of the line"),
+    ("movement \u{1b}[31mI", "expected the movement's title without control characters"),
+    ("movement I\u{7f}", "expected the movement's title without control characters"),
+    ("movement I\u{85}", "expected the movement's title without control characters"),
     ("bar 9 play 4", "expected page, line-height"),
   )
 

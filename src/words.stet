@@ -109,6 +109,13 @@ pub fn Words.beats(edit self) -> Fraction {
   @read("a number of beats such as 2, 1.5 or 2/3", word => parse_beats(word))
 }
 
+// Takes all the words that are left, joined by single spaces.
+pub fn Words.remainder(edit self) -> Text {
+  text = @words[@taken..].join(" ")
+  @taken = @words.size
+  text
+}
+
 fn parse_thousandths(word: Str) -> Thousandths? { Thousandths.of((try Number.read(word)).units) }
 
 fn parse_whole(word: Str, least: Whole) -> Whole? {
