@@ -4,7 +4,7 @@ import tasks
 import server/scenarios { CommandResult, run_command, start_command, write_file }
 import ./part { Measure, Part }
 import ./sample_files { draw_file }
-import ./samples { After, counted_rest, judge, most_even_candidates }
+import ./samples { After, counted_rest, is_last_of_movement, judge, most_even_candidates }
 
 const short_part = """
   page 100 x 20
@@ -422,7 +422,7 @@ fn expected_names(part: Part, start: Int, end: Int) -> Text {
 fn expected_spacing(part: Part, start: Int, end: Int) -> Text {
   width = part.measures[start..end].sum(measure => measure.width)
   gap = part.page_width - width
-  if gap == 0 or (gap > 0 and end == part.measures.size) { return "natural width" }
+  if gap == 0 or (gap > 0 and is_last_of_movement(part, end - 1)) { return "natural width" }
 
   tenths = (gap.abs() * 10_000 / width + 5) / 10
   "{if gap > 0 { "stretched" } else { "squeezed" }} {tenths / 10}.{tenths % 10}%"

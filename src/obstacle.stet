@@ -111,7 +111,7 @@ fn find_no_line(part: Part) -> NoLine {
     prove if is_line(part, start, run) { lines_can_reach(part, run.end) }
   }
 
-  // The last line may be short, so the music that's left must be too much for one.
+  // A movement's last line may be short, so what's left of this one must be too much for a line.
   var end = start, short_width = 0
   while short_width + part.measures[end].width <= part.widest_line() {
     invariant start <= end < part.measures.size and short_width == natural_width(part, start, end)

@@ -56,6 +56,11 @@ pub fn Part.widest_line(self) -> Int {
   @page_width * hundred_percent / (hundred_percent - @squeeze)
 }
 
+// The barline ends a movement, or the whole part.
+pub fn Part.is_final(self, barline: Size) -> Bool {
+  barline == @measures.size or @measures[barline].title is not none
+}
+
 // A run of measures that may be a line: the barline that it ends at, and its natural width.
 pub data Run { end: Size, width: Int }
 
@@ -65,8 +70,8 @@ pub spec fn is_shortest_first(runs: [Run]) -> Bool {
   }
 }
 
-// Lists the lines that may begin at a barline, shortest first. The part's last line needn't be
-// full.
+// Lists the lines that may begin at a barline, shortest first. None runs past a final barline, and
+// one that ends there needn't be full.
 pub fn Part.runs_from(self, start: Size) -> List<Run> {
   claim every run in result { is_line(self, start, run) }
   claim every run: Run {
@@ -88,15 +93,18 @@ pub fn Part.runs_from(self, start: Size) -> List<Run> {
     width += @measures[index].width
     if width > widest { break }
     end = index + 1
-    if width >= narrowest or end == @measures.size { runs.push(Run { end, width }) }
+    is_last = @is_final(end)
+    if width >= narrowest or is_last { runs.push(Run { end, width }) }
+    if is_last { break }
   }
 
   runs
 }
 
-// A short last line keeps its natural width, and every other line fills the page's.
+// The last line of a movement or of the part keeps its natural width if it's short. Every other
+// line fills the page's.
 pub fn Part.printed_width(self, run: Run) -> Int {
-  if run.end == @measures.size { min(run.width, @page_width) } else { @page_width }
+  if @is_final(run.end) { min(run.width, @page_width) } else { @page_width }
 }
 
 // The rest that counts toward a turn at the barline.

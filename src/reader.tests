@@ -181,6 +181,21 @@ test "reads a drawn file as the part that it describes" (seed: u64) {
   }
 }
 
+fn draw_slips(edit rng: random.Rng, words: [Text]) -> List<List<Text>> {
+  // Any words make a title, so its slips are of other kinds.
+  if words[0] == "movement" { return [words[..1], words[1..], words + ["\u{7}"]] }
+
+  at = rng.below(words.size)
+  [
+    words[..at] + words[at + 1..],
+    words[..=at] + words[at..],
+    words[..at] + ["{words[at]}?"] + words[at + 1..],
+    words[..at] + ["-1"] + words[at + 1..],
+    words + ["1"],
+    words + [pick(edit rng, ["rest", "play"]), "1/999999"],
+  ]
+}
+
 test "a slip on any line of a drawn file is reported at that line" (seed: u64) {
   var rng = random.new(seed)
   file = draw_file(edit rng)
@@ -188,17 +203,7 @@ test "a slip on any line of a drawn file is reported at that line" (seed: u64) {
     words: List<Text> = line.cut('#').0.words().map(word => "{word}")
     if words.is_empty() { continue }
 
-    at = rng.below(words.size)
-    slips = [
-      words[..at] + words[at + 1..],
-      words[..=at] + words[at..],
-      words[..at] + ["{words[at]}?"] + words[at + 1..],
-      words[..at] + ["-1"] + words[at + 1..],
-      words + ["1"],
-      words + [pick(edit rng, ["rest", "play"]), "1/999999"],
-    ]
-
-    for slip in slips {
+    for slip in draw_slips(edit rng, words) {
       var lines = copy file.lines
       lines[index] = slip.join(" ")
       expect complaint(lines.join("\n")).starts_with("{index + 1}: ")

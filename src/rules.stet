@@ -20,12 +20,27 @@ pub spec fn can_stretch(part: Part, width: Int) -> Bool {
   width * (100_000 + part.stretch) >= part.page_width * 100_000
 }
 
-// The run holds whole measures, and fills a line within the limits. The last line may be short.
+pub spec fn begins_movement(part: Part, barline: Int) -> Bool {
+  part.measures.get(barline) is some(measure) and measure.title is not none
+}
+
+// A part without movements ends as a movement does.
+pub spec fn ends_movement(part: Part, barline: Int) -> Bool {
+  barline == part.measures.size or begins_movement(part, barline)
+}
+
+pub spec fn is_in_one_movement(part: Part, start: Int, end: Int) -> Bool {
+  every barline in start + 1..end { not begins_movement(part, barline) }
+}
+
+// The run holds whole measures of one movement, and fills a line within the limits. A movement's
+// last line may be short.
 pub spec fn is_line(part: Part, start: Int, run: Run) -> Bool {
   start < run.end <= part.measures.size
+    and is_in_one_movement(part, start, run.end)
     and run.width == natural_width(part, start, run.end)
     and can_squeeze(part, run.width)
-    and (can_stretch(part, run.width) or run.end == part.measures.size)
+    and (can_stretch(part, run.width) or ends_movement(part, run.end))
 }
 
 pub spec fn counted_rest(part: Part, measure: Measure) -> Int {
@@ -91,10 +106,10 @@ pub spec fn leads_to(part: Part, lines: [Line], place: Place) -> Bool {
     and may_follow(part, last.place, last.run, place)
 }
 
-// The square of the width that a line gains or loses. A short last line isn't stretched.
+// The square of the width that a line gains or loses. A movement's short last line isn't stretched.
 pub spec fn line_unevenness(part: Part, run: Run) -> Int {
   gap = part.page_width - run.width
-  if run.end == part.measures.size and gap > 0 { 0 } else { gap * gap }
+  if ends_movement(part, run.end) and gap > 0 { 0 } else { gap * gap }
 }
 
 // The square of the height of the lines that a page lacks, if `next` begins another page.

@@ -46,8 +46,13 @@ fn Copyist.change_meter(edit self) -> Text {
 }
 
 // Writes what may come between two measures, or must come before the first.
-fn Copyist.write_changes(edit self, is_first: Bool) {
+fn Copyist.write_changes(edit self, is_first: Bool, title: Text?) {
   var changes = List<Text>()
+  if title is some(words) {
+    @next_number = 1
+    changes.push("movement {words}".replace(" ", pick(edit @rng, [" ", " \t "])))
+  }
+
   if is_first or @rng.chance(0.2) { changes.push(@change_tempo()) }
   if is_first or @rng.chance(0.2) { changes.push(@change_meter()) }
   if @rng.chance(0.2) { changes.push(pick(edit @rng, ["", "# tempo 1", " \t"])) }
@@ -115,7 +120,7 @@ pub fn draw_file(edit rng: Rng) -> SampleFile {
   var copyist = Copyist { rng: random.new(rng.next()) }, written = List<(Label, Int)>()
   for index, measure in shape.measures {
     if rng.chance(0.5) and settings.pop() is some(setting) { copyist.lines.push(setting) }
-    copyist.write_changes(is_first: index == 0)
+    copyist.write_changes(is_first: index == 0, title: measure.title)
     label = copyist.write_measure(measure.width)
     written.push((label, copyist.ticks.size))
   }
@@ -124,6 +129,7 @@ pub fn draw_file(edit rng: Rng) -> SampleFile {
     width: shape.measures[index].width,
     rest: silence_around(copyist.ticks, written[index].1),
     label: written[index].0,
+    title: shape.measures[index].title,
   })
 
   // The player needs exactly as long as one of the rests, or as its part before the barline, or a

@@ -23,6 +23,12 @@ pub fn sample_part(measures: [(Int, Int)], lines_per_page: Int = 2) -> Part {
   }
 }
 
+// Begins a movement at each of these barlines.
+pub fn with_movements(take part: Part, starts: [Int]) -> Part {
+  for index, start in starts { part.measures[start].title = "No. {index + 1}" }
+  part
+}
+
 // Generated parts are small enough to try every layout of, and often land exactly on a limit.
 pub table Width | millimeters: Int {
   narrow        | 25
@@ -64,16 +70,19 @@ pub fn draw_part(edit rng: Rng) -> Part {
   line_height = unit * rng.between(1, 3)
   turn_time = pick(edit rng, [0, 1, 2500, 3000, 999_999_999])
   is_ragged = rng.chance(0.3)
+  has_movements = rng.chance(0.5)
   var measures = List<Measure>()
   for number in 1..=min(rng.between(1, 10), 7) {
     error = if is_ragged { rng.between(-1, 1) } else { 0 }
     units = if rng.chance(0.01) { 19 } else { rng.between(least_units, page_units) }
     whole = draw_rest(edit rng, turn_time)
     before = if rng.chance(0.5) { whole } else { min(draw_rest(edit rng, turn_time), whole) }
+    has_title = has_movements and (number == 1 or rng.chance(0.3))
     measures.push(Measure {
       width: unit * units + error,
       rest: Rest { before, whole },
       label: Label { first: number, last: number, file_line: number + 10 },
+      title: if has_title { "Scène {number}" } else { none },
     })
   }
 
@@ -105,6 +114,11 @@ pub fn counted_rest(part: Part, barline: Int) -> i128 {
   if part.count_rest == :before { before } else { whole }
 }
 
+pub fn is_last_of_movement(part: Part, index: Int) -> Bool {
+  next = part.measures.get(index + 1) else return true
+  next.title is not none
+}
+
 // Returns the unevenness so far, or none if a rule is broken. The part's last measure ends its line
 // and its page, whatever the candidate says.
 pub fn judge(part: Part, candidate: [After]) -> i128? {
@@ -112,9 +126,13 @@ pub fn judge(part: Part, candidate: [After]) -> i128? {
   for index, after in candidate {
     is_last = index == part.measures.size - 1
     width += part.measures[index].width
-    if after == :same_line and not is_last { continue }
+    is_ending = is_last_of_movement(part, index)
+    if after == :same_line and not is_last {
+      if is_ending { return none }
+      continue
+    }
 
-    gap = if is_last and width < part.page_width { 0 } else { part.page_width - width }
+    gap = if is_ending and width < part.page_width { 0 } else { part.page_width - width }
     if gap * 100_000 > width * part.stretch or -gap * 100_000 > width * part.squeeze { return none }
     total += i128(gap) * gap
     width = 0
