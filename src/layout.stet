@@ -3,10 +3,12 @@ part proofs/layout
 
 import ./part { Part, Run, Side, is_shortest_first, opposite }
 import ./rules {
-  is_legal, is_line, leads_to, line_unevenness, may_follow, page_unevenness, unevenness, wins_tie,
+  is_legal, is_line, leads_to, line_unevenness, may_follow, page_unevenness, rows_taken, rows_used,
+  unevenness, wins_tie,
 }
 
-// Where a line begins: at which barline, on which side, and below how many lines of its page.
+// Where a line begins: at which barline, on which side, and below how many lines of its page. A
+// movement's first line begins with its title.
 pub data Place { barline: Size, side: Side, row: Size }
 
 pub data Line { place: Place, run: Run }
@@ -93,6 +95,7 @@ fn choice_at(choices: [Choices], place: Place) -> Choice? {
 fn choose_everywhere(part: Part) -> List<Choices> {
   claim is_settled_from(part, result, 0) and is_filled_from(part, result, 0)
 
+  lowest = lowest_rows(part)
   var choices = List.filled(part.measures.size, Choices {})
   for barline in reverse 0..part.measures.size {
     invariant choices.size == part.measures.size and is_settled_from(part, choices, barline)
@@ -100,9 +103,8 @@ fn choose_everywhere(part: Part) -> List<Choices> {
 
     runs = part.runs_from(barline)
     var here = Choices {}
-
-    // Every line above this one holds a measure, so a very tall page can't make the table huge.
-    for row in 0..min(part.lines_per_page(), barline + 1) {
+    last_row = min(part.lines_per_page() - part.rows_at(barline), lowest[barline])
+    for row in 0..last_row + 1 {
       invariant here.left.size == row and here.right.size == row
       invariant every done in 0..row {
         is_settled(part, choices, Place { barline, side: :left, row: done }, here.left[done])
@@ -132,6 +134,18 @@ fn choose_everywhere(part: Part) -> List<Choices> {
   choices
 }
 
+// For each barline, the lowest row that the music before it can fill a page to. Every line holds a
+// measure, so a very tall page can't make the table huge.
+fn lowest_rows(part: Part) -> List<Size> {
+  var lowest = List<Size>(), row = 0
+  for barline in 0..part.measures.size {
+    lowest.push(row)
+    row = min(row + part.rows_at(barline), part.lines_per_page())
+  }
+
+  lowest
+}
+
 // Tries each run at a place, given the choices at all later barlines. A tie goes to the candidate
 // that's tried last, which is the longer line, and then the fuller page.
 fn choose(part: Part, choices: [Choices], place: Place, runs: [Run]) -> Choice? {
@@ -145,7 +159,8 @@ fn choose(part: Part, choices: [Choices], place: Place, runs: [Run]) -> Choice? 
   claim is_settled(part, choices, place, result)
 
   var best: Choice? = none
-  empty_rows = part.lines_per_page() - (place.row + 1)
+  row_below = place.row + part.rows_at(place.barline)
+  empty_rows = part.lines_per_page() - row_below
   for index, run in runs {
     invariant is_sound(part, choices, place, best)
 
@@ -168,8 +183,8 @@ fn choose(part: Part, choices: [Choices], place: Place, runs: [Run]) -> Choice? 
       best = better(best, going_on(choices, run, next_page, line_cost + page_cost))
     }
 
-    if empty_rows > 0 {
-      next_row = Place { barline: run.end, side: place.side, row: place.row + 1 }
+    if empty_rows >= part.rows_at(run.end) {
+      next_row = Place { barline: run.end, side: place.side, row: row_below }
       best = better(best, going_on(choices, run, next_row, line_cost))
     }
   }

@@ -1,5 +1,7 @@
 import random
-import ./samples { After, SmallPart, draw_part, judge, most_even_candidates, sample_part }
+import ./samples {
+  After, SmallPart, draw_part, judge, most_even_candidates, sample_part, with_movements,
+}
 
 // Writes the barline that each line ends at, with a bar between pages.
 fn breaks(part: Part) -> Text {
@@ -44,6 +46,13 @@ test "a tie between lines of the same length goes to the fuller page" {
 test "a page may be far taller than the part" {
   part = Part { ..sample_part([(100, 0), (100, 0)]), page_height: 999_999_999, line_height: 1 }
   expect breaks(part) == "1 2"
+}
+
+test "a title takes room, and goes to the next page with its movement's first line" {
+  part = with_movements(sample_part([(100, 3), (100, 0)], lines_per_page: 3), [0, 1])
+  expect breaks(part) == "1 | 2"
+  expect breaks(Part { ..part, page_height: 40_000 }) == "1 2"
+  expect breaks(Part { ..part, title_lines: 0 }) == "1 2"
 }
 
 fn expect_the_models_layout(part: Part) {

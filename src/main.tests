@@ -438,20 +438,23 @@ fn expected_turn(part: Part, barline: Int) -> Text {
 
 // The lines of the plan for one of the model's layouts, with single spaces between their words.
 fn expected_plan(part: Part, candidate: [After]) -> List<Text> {
-  var plan = List<Text>(), page = List<Text>(), start = 0, pages = 0, turns = 0
+  var plan = List<Text>(), page = List<Text>(), start = 0, used = 0, pages = 0, turns = 0
   for index, after in candidate {
+    if part.measures[index].title is not none { used += part.title_lines }
     if after == :same_line { continue }
     end = index + 1
     page.push("{expected_names(part, start, end)} {expected_spacing(part, start, end)}")
     start = end
+    used += 1
     if after == :new_line { continue }
 
     pages += 1
     is_right = (pages % 2 == 1) == (part.first_side == :right)
     room = counted(part.page_height / part.line_height, "line")
-    plan.push("Page {pages} ({if is_right { "right" } else { "left" }}), {page.size} of {room}")
+    plan.push("Page {pages} ({if is_right { "right" } else { "left" }}), {used} of {room}")
     plan.extend(page)
     page.clear()
+    used = 0
     if is_right and end < candidate.size {
       turns += 1
       plan.push(expected_turn(part, end))

@@ -41,6 +41,7 @@ pub spec data Score {
   turn_time: Int = 0,
   count_rest: CountRest = :both,
   first_side: Side = :right,
+  title_lines: Int = 1,
   beats: Ratio = Ratio { numerator: 0, denominator: 1 },
   tempo: Int = 0,
   widths: List<Int> = [],
@@ -105,6 +106,7 @@ pub spec fn Score.with_line(self, words: [List<u8>]) -> Score {
     "turn" => Score { ..self, turn_time: thousandths_of(value) }
     "count-rest" => Score { ..self, count_rest: if value == "before" { :before } else { :both } }
     "first-page" => Score { ..self, first_side: if value == "left" { :left } else { :right } }
+    "title-lines" => Score { ..self, title_lines: whole_of(value) }
     "beats" => Score { ..self, beats: beats_of(value) }
     "tempo" => Score { ..self, tempo: thousandths_of(value) }
     "measure" => @with_measure(words)
@@ -139,6 +141,7 @@ pub spec fn Score.describes(self, part: Part) -> Bool {
     and part.turn_time == @turn_time
     and part.count_rest == @count_rest
     and part.first_side == @first_side
+    and part.title_lines == @title_lines
     and part.measures.size == @widths.size
     and every index, measure in part.measures {
       measure.width == @widths[index]

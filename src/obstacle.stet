@@ -9,6 +9,7 @@ import ./obstacle_rules {
 import ./part { Part, Run, Side, opposite }
 import ./rules {
   can_squeeze, has_layout, has_time_to_turn, is_legal, is_line, leads_to, may_follow, natural_width,
+  rows_taken, rows_used,
 }
 
 pub type Obstacle =
@@ -145,7 +146,7 @@ data Survey { rows: List<HighestRows>, ends_right_page: List<Bool> }
 // Notes where the next line can begin, after one that goes at this place.
 fn Survey.add_line(edit self, part: Part, place: Place, run: Run) {
   proved require is_sound(part, self) and pages_can_reach(part, place)
-  proved require place.row <= place.barline and is_line(part, place.barline, run)
+  proved require is_line(part, place.barline, run)
   proved require run.end < part.measures.size and lines_can_finish(part, run.end)
   claim is_sound(part, self) and extends(self, old self, place.barline)
   claim has_line(part, self, place, run.end)
@@ -154,7 +155,8 @@ fn Survey.add_line(edit self, part: Part, place: Place, run: Run) {
   proof reaches_on(part, place, run)
   Place { side, row, .. } = place
   if side == :right { @ends_right_page[run.end] = true }
-  if row + 1 < part.lines_per_page() { @rows[run.end].include(side, row + 1) }
+  below = row + part.rows_at(place.barline)
+  if below + part.rows_at(run.end) <= part.lines_per_page() { @rows[run.end].include(side, below) }
   if part.can_end_page(side, run.end) { @rows[run.end].include(opposite(side), 0) }
 }
 

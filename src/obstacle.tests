@@ -1,6 +1,8 @@
 import random
 import ./layout
-import ./samples { After, SmallPart, all_candidates, counted_rest, draw_part, judge, sample_part }
+import ./samples {
+  After, SmallPart, all_candidates, counted_rest, draw_part, judge, sample_part, with_movements,
+}
 
 test "a measure that's too wide for any line" {
   expect find(sample_part([(125, 3), (126, 3), (100, 0)])) == :too_wide(1)
@@ -34,6 +36,12 @@ test "a rest that no line can end at" {
 test "a turn that leads to a dead end doesn't count" {
   expect find(sample_part([(80, 0), (20, 0), (80, 9), (40, 0), (100, 0)]))
     == :no_turn(NoTurn { last_turn: 0, reach: 4, longest_rest: 4, stranded: 3 })
+}
+
+test "a passage that would fit but for a title" {
+  part = with_movements(sample_part(List.filled(3, (100, 0)), lines_per_page: 4), [0, 2])
+  expect find(part) == :no_turn(NoTurn { last_turn: 0, reach: 2, longest_rest: 2, stranded: none })
+  expect find(Part { ..part, title_lines: 0 }) is none
 }
 
 // Returns the last good turn of a candidate, and the first bad one.

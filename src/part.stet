@@ -1,5 +1,5 @@
 // A part as the planner sees it, and the rules for one line, one page and one turn.
-import ./rules { can_squeeze, can_stretch, is_line, natural_width }
+import ./rules { can_squeeze, can_stretch, is_line, natural_width, rows_taken }
 import ./timing { Milliseconds, Rest }
 
 // In thousandths of a millimeter.
@@ -9,6 +9,8 @@ pub type Length = Int where 1 <= it < 1_000_000_000
 pub const hundred_percent = 100_000
 pub type Stretch = Int where 0 <= it < 1_000_000_000
 pub type Squeeze = Int where 0 <= it < hundred_percent
+
+pub type TitleLines = Int where 0 <= it < 1_000_000
 
 pub type Side = left | right
 
@@ -37,10 +39,21 @@ pub data Part {
   turn_time: Milliseconds,
   count_rest: CountRest,
   first_side: Side,
+  title_lines: TitleLines,
   measures: List<Measure>,
-} where line_height <= page_height and measures.size > 0
+}
+  where line_height <= page_height
+    and measures.size > 0
+    and ((title_lines + 1) * line_height <= page_height or measures.all(each => each.title is none))
 
 pub fn Part.lines_per_page(self) -> Size { @page_height / @line_height }
+
+// How many of a page's lines are taken by a line that begins at the barline, with any title.
+pub fn Part.rows_at(self, barline: Size) -> Size {
+  claim result == rows_taken(self, barline)
+
+  if @measures[barline].title is none { 1 } else { 1 + @title_lines }
+}
 
 // The least natural width that can be stretched to fill a line.
 pub fn Part.narrowest_line(self) -> Int {

@@ -4,7 +4,7 @@ part proofs/reader
 import unicode
 import ./fraction { Fraction }
 import ./notation { Score, score_in, score_of, sounds_of, tempo_at, words_of }
-import ./part { CountRest, Label, Length, Measure, Part, Side, Squeeze, Stretch }
+import ./part { CountRest, Label, Length, Measure, Part, Side, Squeeze, Stretch, TitleLines }
 import ./ratio { Ratio }
 import ./timing { Span, Tempo, as_sounds }
 import ./words { Mistake, Words, expected }
@@ -21,6 +21,7 @@ data Draft {
   turn_time: Int? = none,
   count_rest: CountRest? = none,
   first_side: Side? = none,
+  title_lines: TitleLines? = none,
   beats: Fraction? = none,
   tempo: Tempo? = none,
   next_number: Int? = none,  // from a `number` since the last measure
@@ -66,6 +67,7 @@ fn Draft.read_line(edit self, line: Str, raw_line: [u8], file_line: Int) {
     "turn" => set_once(edit @turn_time, keyword, words.number("a time in seconds"))
     "count-rest" => set_once(edit @count_rest, keyword, read_count_rest(edit words))
     "first-page" => set_once(edit @first_side, keyword, read_side(edit words))
+    "title-lines" => set_once(edit @title_lines, keyword, read_title_lines(edit words))
     "beats" => @beats = words.beats()
     "tempo" => @tempo = read_tempo(edit words)
     "number" => @next_number = words.whole("the next measure's number", least: 0)
@@ -73,8 +75,8 @@ fn Draft.read_line(edit self, line: Str, raw_line: [u8], file_line: Int) {
     "measure" => @read_measure(edit words, file_line)
     "multirest" => @read_multirest(edit words, file_line)
     else => fail expected(
-      "page, line-height, stretch, squeeze, turn, count-rest, first-page, beats, tempo, number, "
-        + "movement, measure or multirest",
+      "page, line-height, stretch, squeeze, turn, count-rest, first-page, title-lines, beats, "
+        + "tempo, number, movement, measure or multirest",
       keyword,
     )
   }
@@ -116,6 +118,10 @@ fn read_count_rest(edit words: Words) -> CountRest {
 
 fn read_side(edit words: Words) -> Side {
   words.read("left or right", word => Side.from_name(word))
+}
+
+fn read_title_lines(edit words: Words) -> TitleLines {
+  words.whole("the number of title-lines", least: 0)
 }
 
 fn read_tempo(edit words: Words) -> Tempo { words.positive("a tempo in beats per minute") }
@@ -222,6 +228,12 @@ fn Draft.finish(self) -> Part {
   stretch = @stretch else fail missing("stretch 30%")
   squeeze = @squeeze else fail missing("squeeze 10%")
   turn_time = @turn_time else fail missing("turn 3")
+  title_lines = @title_lines else 1
+  has_movements = @measures.any(measure => measure.title is not none)
+  if has_movements and (title_lines + 1) * line_height > page_height {
+    fail no_room_for_title(page_height / line_height, title_lines)
+  }
+
   if line_height > page_height { fail Mistake { message: "a line is taller than the page" } }
   if @measures.is_empty() { fail missing("measure 30 play 4") }
 
@@ -241,10 +253,23 @@ fn Draft.finish(self) -> Part {
     turn_time,
     count_rest: @count_rest else :both,
     first_side: @first_side else :right,
+    title_lines,
     measures,
   }
 }
 
 fn missing(example: Str) -> Mistake {
   Mistake { message: "the file needs a line such as \"{example}\"" }
+}
+
+fn no_room_for_title(lines_per_page: Int, title_lines: TitleLines) -> Mistake {
+  room = if lines_per_page == 0 {
+    "a line is taller than the page"
+  } else {
+    "a page holds {lines_per_page.with_noun("line", "lines")}"
+  }
+
+  Mistake {
+    message: "a title and one line don't fit: \"title-lines\" is {title_lines}, and {room}",
+  }
 }

@@ -30,6 +30,7 @@ test "reads the settings and a measure" {
     turn_time: 2500,
     count_rest: :both,
     first_side: :right,
+    title_lines: 1,
     measures: [
       Measure {
         width: 32_250,
@@ -145,6 +146,9 @@ test "a mistake is reported with its line" {
     ("count-rest", "expected before or both, but found the end of the line"),
     ("count-rest before both", `expected the end of the line, but found "both"`),
     ("first-page up", "expected left or right"),
+    ("title-lines", "expected the number of title-lines (a whole number from 0"),
+    ("title-lines 1.5", "expected the number of title-lines"),
+    ("title-lines 1000000", "expected the number of title-lines"),
     ("movement # I", "expected the movement's title, but found the end of the line"),
     ("movement \u{1b}[31mI", "expected the movement's title without control characters"),
     ("movement I\u{7f}", "expected the movement's title without control characters"),
@@ -156,9 +160,9 @@ test "a mistake is reported with its line" {
 }
 
 test "no setting may be given twice" {
-  all_settings = "{settings}first-page left\ncount-rest both\n"
-  again = all_settings.lines()[each(0..7)]
-  expect complaint(all_settings + again) == "8: \"{again.cut(' ').0}\" is given twice"
+  all_settings = "{settings}first-page left\ncount-rest both\ntitle-lines 1\n"
+  again = all_settings.lines()[each(0..8)]
+  expect complaint(all_settings + again) == "9: \"{again.cut(' ').0}\" is given twice"
 }
 
 test "nothing that matters has a default" {
@@ -172,6 +176,18 @@ test "nothing that matters has a default" {
 
 expect complaint(with_music("measure 9 play 4").replace("250.5", "24.999"))
   == "a line is taller than the page"
+
+test "a page has to hold a title and one line, but only if there are movements" {
+  text = with_music("movement I\nmeasure 9 play 4")
+  expect complaint("title-lines 9\n{text}") == "accepted"
+  expect complaint("title-lines 999999\n{text.replace("movement", "#")}") == "accepted"
+  expect complaint("title-lines 10\n{text}")
+    == `a title and one line don't fit: "title-lines" is 10, and a page holds 10 lines`
+  expect complaint(text.replace("250.5", "49.999"))
+    == `a title and one line don't fit: "title-lines" is 1, and a page holds 1 line`
+  expect complaint(text.replace("250.5", "24.999"))
+    == `a title and one line don't fit: "title-lines" is 1, and a line is taller than the page`
+}
 
 test "reads a drawn file as the part that it describes" (seed: u64) {
   var rng = random.new(seed)

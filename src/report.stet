@@ -36,7 +36,8 @@ pub fn describe_layout(part: Part, layout: Layout) -> Text {
     if next is some(below) and below.place.row > 0 { continue }
 
     pages += 1
-    lines = "{rows.size} of {part.lines_per_page().with_noun("line", "lines")}"
+    used = line.place.row + part.rows_at(line.place.barline)
+    lines = "{used} of {part.lines_per_page().with_noun("line", "lines")}"
     text.add("Page {pages} ({line.place.side.name}), {lines}\n")
     text.add(unicode.format_table(rows, []))
     rows.clear()

@@ -63,12 +63,23 @@ pub spec fn turns_after(lines: [Line], index: Int) -> Bool {
     and lines[index + 1].place.row == 0
 }
 
+// A line of music takes one line of the page. A movement's first brings its title with it, so the
+// two are never on different pages.
+pub spec fn rows_taken(part: Part, barline: Int) -> Int {
+  if begins_movement(part, barline) { part.title_lines + 1 } else { 1 }
+}
+
+// How many of the page's lines are used, once there's a line at this place.
+pub spec fn rows_used(part: Part, place: Place) -> Int {
+  place.row + rows_taken(part, place.barline)
+}
+
 // The next line goes on from where this one ends, either just below it or at the top of the next
 // page.
 pub spec fn may_follow(part: Part, place: Place, run: Run, next: Place) -> Bool {
   is_below = next.side == place.side
-    and next.row == place.row + 1
-    and (next.row + 1) * part.line_height <= part.page_height
+    and next.row == rows_used(part, place)
+    and rows_used(part, next) * part.line_height <= part.page_height
   is_on_next_page = next.side != place.side
     and next.row == 0
     and (place.side == :left or has_time_to_turn(part, run.end))
@@ -114,7 +125,7 @@ pub spec fn line_unevenness(part: Part, run: Run) -> Int {
 
 // The square of the height of the lines that a page lacks, if `next` begins another page.
 pub spec fn page_unevenness(part: Part, place: Place, next: Place) -> Int {
-  gap = (part.page_height / part.line_height - (place.row + 1)) * part.line_height
+  gap = (part.page_height / part.line_height - rows_used(part, place)) * part.line_height
   if next.row == 0 { gap * gap } else { 0 }
 }
 

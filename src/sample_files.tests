@@ -116,6 +116,8 @@ pub fn draw_file(edit rng: Rng) -> SampleFile {
     settings.push("count-rest {shape.count_rest.name}")
   }
 
+  if shape.title_lines != 1 or rng.chance(0.5) { settings.push("title-lines {shape.title_lines}") }
+
   rng.shuffle(edit settings)
   var copyist = Copyist { rng: random.new(rng.next()) }, written = List<(Label, Int)>()
   for index, measure in shape.measures {

@@ -15,6 +15,7 @@ pub fn sample_part(measures: [(Int, Int)], lines_per_page: Int = 2) -> Part {
     turn_time: 3000,
     count_rest: :both,
     first_side: :right,
+    title_lines: 1,
     measures: List.filled_by(measures.size, index => Measure {
       width: measures[index].0 * 1000,
       rest: Rest { before: measures[index].1 * 1000, whole: measures[index].1 * 1000 },
@@ -86,9 +87,18 @@ pub fn draw_part(edit rng: Rng) -> Part {
     })
   }
 
+  // Only a part with movements needs room for titles, and the page's height has to be a Length.
+  spare = 999_999_999 / line_height - 4
+  title_lines = min(pick(edit rng, [0, 1, 1, 2, 5]), spare)
+  title_room = if has_movements {
+    min(title_lines * pick(edit rng, [1, 1, 2, 3]), spare)
+  } else {
+    0
+  }
+
   Part {
     page_width: unit * page_units,
-    page_height: line_height * pick(edit rng, [1, 2, 2, 3])
+    page_height: line_height * (title_room + pick(edit rng, [1, 2, 2, 3]))
       + pick(edit rng, [0, 1, line_height - 1]),
     line_height,
     stretch: pick(edit rng, [0, 25_000, 33_333, 50_000, 100_000, 200_000, 999_999_999]),
@@ -96,6 +106,7 @@ pub fn draw_part(edit rng: Rng) -> Part {
     turn_time,
     count_rest: pick(edit rng, CountRest.all),
     first_side: pick(edit rng, Side.all),
+    title_lines,
     measures,
   }
 }
@@ -126,6 +137,7 @@ pub fn judge(part: Part, candidate: [After]) -> i128? {
   for index, after in candidate {
     is_last = index == part.measures.size - 1
     width += part.measures[index].width
+    if part.measures[index].title is not none { lines += part.title_lines }
     is_ending = is_last_of_movement(part, index)
     if after == :same_line and not is_last {
       if is_ending { return none }

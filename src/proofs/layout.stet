@@ -3,10 +3,21 @@
 // choice is no worse than that layout.
 part of layout
 
+// The rows that the music before a barline would take, with one measure to a line.
+spec fn most_rows_before(part: Part, barline: Int) -> Int {
+  decreases barline
+
+  if barline <= 0 {
+    0
+  } else {
+    most_rows_before(part, barline - 1) + rows_taken(part, barline - 1)
+  }
+}
+
 spec fn is_place(part: Part, place: Place) -> Bool {
   place.barline < part.measures.size
-    and place.row <= place.barline
-    and (place.row + 1) * part.line_height <= part.page_height
+    and place.row <= most_rows_before(part, place.barline)
+    and rows_used(part, place) * part.line_height <= part.page_height
 }
 
 spec fn lookup(choices: [Choices], place: Place) -> Choice? {

@@ -94,7 +94,7 @@ spec fn is_sound(part: Part, survey: Survey) -> Bool {
     and every barline in 0..survey.rows.size {
       every side: Side {
         if highest_row(survey, barline, side) is some(row) {
-          row <= barline and pages_can_reach(part, Place { barline, side, row })
+          pages_can_reach(part, Place { barline, side, row })
         }
       }
     }
@@ -114,9 +114,10 @@ spec fn has_row(survey: Survey, barline: Int, side: Side, row: Int) -> Bool {
 spec fn has_line(part: Part, survey: Survey, place: Place, end: Int) -> Bool {
   end < part.measures.size
     and (if place.side == :right { survey.ends_right_page.get(end) == true })
-    and (if (place.row + 2) * part.line_height <= part.page_height {
-      has_row(survey, end, place.side, place.row + 1)
-    })
+    and (if (rows_used(part, place) + rows_taken(part, end)) * part.line_height
+        <= part.page_height {
+          has_row(survey, end, place.side, rows_used(part, place))
+        })
     and (if place.side == :left { has_row(survey, end, :right, 0) })
     and (if place.side == :right and has_time_to_turn(part, end) { has_row(survey, end, :left, 0) })
 }

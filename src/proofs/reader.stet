@@ -11,6 +11,7 @@ spec fn Draft.score(self) -> Score {
     turn_time: @turn_time else 0,
     count_rest: @count_rest else :both,
     first_side: @first_side else :right,
+    title_lines: @title_lines else 1,
     beats: if @beats is some(beats) {
       beats.value()
     } else {
