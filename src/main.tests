@@ -319,7 +319,8 @@ test "measures that make no line are pointed out" with scenarios {
   })
 }
 
-// The second movement begins in the middle of a line. Its first measure is on line 12 of the file.
+// Only `number` marks the second movement, so it begins in the middle of a line. Its first measure
+// is on line 12 of the file.
 fn two_movements(second_size: Int) -> Text {
   measure = "measure 20 play 4\n"
   settings = short_part.cut_text("measure").0
@@ -349,6 +350,79 @@ test "a refusal says which of two measures with the same number it means" with s
     """
 
   with_tool(() => expect_no_layout(two_movements(4).replace("x 20", "x 10"), reason))
+}
+
+const allegro = """
+  page 100 x 100
+  line-height 20
+  stretch 10%
+  squeeze 10%
+  turn 3
+  beats 4
+  tempo 120
+  movement I. Allegro
+  measure 50 play 4
+  measure 50 play 4
+  measure 30 play 4
+  """
+
+test "a movement begins a new line, below a title that doesn't widen the columns" with scenarios {
+  second = "movement  II.  Scène aux champs  # slow\nmeasure 35 play 4\nmeasure 35 play 4"
+  plan = """
+    Page 1 (right), 5 of 5 lines
+      MOVEMENT I. Allegro
+      measures 1-2  natural width
+      measure 3     natural width
+      MOVEMENT II. Scène aux champs
+      measures 1-2  natural width
+
+    1 page, 0 turns, unevenness 0
+    """
+
+  with_tool(() => expect_plan("{allegro}\n{second}", plan))
+}
+
+test "a page that's short where a movement ends still adds unevenness" with scenarios {
+  input = """
+    page 100 x 80
+    line-height 20
+    stretch 10%
+    squeeze 10%
+    turn 3
+    first-page left
+    beats 4
+    tempo 120
+    movement Prelude
+    measure 55 play 4
+    measure 55 play 4
+    movement Fugue
+    multirest 30 measures 12
+    measure 65 play 4
+    measure 50 play 4
+    title-lines 2
+    """
+  plan = """
+    Page 1 (left), 3 of 4 lines
+      MOVEMENT Prelude
+      measures 1-2  squeezed 9.1%
+
+    Page 2 (right), 4 of 4 lines
+      MOVEMENT Fugue
+      measures 1-13  stretched 5.3%
+      measure 14     natural width
+
+    2 pages, 0 turns, unevenness 525
+    """
+
+  with_tool(() => expect_plan(input, plan))
+}
+
+test "a page that can't hold a title and one line ends with 2" with scenarios {
+  message = `a title and one line don't fit: "title-lines" is 2, and a page holds 2 lines`
+  with_tool(() => {
+    expect run_command("-", input: allegro.replace("x 100", "x 40\ntitle-lines 2"))
+      == CommandResult { exit_code: 2, stderr: "pageturn: {message}\n" }
+  })
 }
 
 test "input that can't be used ends with 2" with scenarios {
@@ -440,7 +514,11 @@ fn expected_turn(part: Part, barline: Int) -> Text {
 fn expected_plan(part: Part, candidate: [After]) -> List<Text> {
   var plan = List<Text>(), page = List<Text>(), start = 0, used = 0, pages = 0, turns = 0
   for index, after in candidate {
-    if part.measures[index].title is not none { used += part.title_lines }
+    if part.measures[index].title is some(title) {
+      page.push("MOVEMENT {title}")
+      used += part.title_lines
+    }
+
     if after == :same_line { continue }
     end = index + 1
     page.push("{expected_names(part, start, end)} {expected_spacing(part, start, end)}")

@@ -1,5 +1,4 @@
 // Puts the planner's answers into words.
-import unicode
 import ./layout { Layout, Line }
 import ./obstacle { NoLine, NoTurn, Obstacle }
 import ./obstacle_rules { is_in_the_way }
@@ -23,7 +22,7 @@ pub fn describe_layout(part: Part, layout: Layout) -> Text {
     }
   }
 
-  var text = "", rows = List<List<Text>>(), pages = 0, turns = 0
+  var text = "", page_start = 0, pages = 0, turns = 0
   for index, line in layout.lines {
     invariant every i in 0..index {
       if turns_after(layout.lines, i) {
@@ -31,7 +30,6 @@ pub fn describe_layout(part: Part, layout: Layout) -> Text {
       }
     }
 
-    rows.push(["  {name_measures(part, line.place.barline, line.run.end)}", spacing(part, line)])
     next = layout.lines.get(index + 1)
     if next is some(below) and below.place.row > 0 { continue }
 
@@ -39,8 +37,8 @@ pub fn describe_layout(part: Part, layout: Layout) -> Text {
     used = line.place.row + part.rows_at(line.place.barline)
     lines = "{used} of {part.lines_per_page().with_noun("line", "lines")}"
     text.add("Page {pages} ({line.place.side.name}), {lines}\n")
-    text.add(unicode.format_table(rows, []))
-    rows.clear()
+    text.add(describe_lines(part, layout.lines[page_start..=index]))
+    page_start = index + 1
     if line.place.side == :right and next is not none {
       turns += 1
       text.add(describe_turn(part, line.run.end))
@@ -51,6 +49,19 @@ pub fn describe_layout(part: Part, layout: Layout) -> Text {
 
   counts = "{pages.with_noun("page", "pages")}, {turns.with_noun("turn", "turns")}"
   "{text}{counts}, unevenness {decimal(layout.unevenness, places: 6)}\n"
+}
+
+// Lists one page's lines in two columns, which the titles are no part of.
+fn describe_lines(part: Part, lines: [Line]) -> Text {
+  names = lines.map(line => name_measures(part, line.place.barline, line.run.end))
+  var text = "", width = 0
+  for name in names { width = max(width, name.size) }
+  for index, line in lines {
+    if part.measures[line.place.barline].title is some(title) { text.add("  MOVEMENT {title}\n") }
+    text.add("  {names[index].pad_end(width)}  {spacing(part, line)}\n")
+  }
+
+  text
 }
 
 // A player can't see the rest that's on the next page, so a turn that needs it is pointed out.
