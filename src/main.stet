@@ -31,6 +31,13 @@ fn give_up(failure: Failure, message: Str) -> u8 {
   failure.exit_code
 }
 
+// A refusal quotes nothing from the file but titles, which have no control characters. They're
+// printed as in a plan, where `give_up` would escape a right-to-left title's direction marks.
+fn refuse(reason: Str) -> u8 {
+  _ = Stderr.write("{program}: {reason}\n")
+  Failure.no_layout.exit_code
+}
+
 fn main() -> u8 {
   // The plan is the search's answer for the part that was read, and each of its turns is in a
   // silence that the text itself makes long enough.
@@ -70,7 +77,7 @@ fn main() -> u8 {
   }
 
   found = layout.most_even(part)
-    else return give_up(:no_layout, report.describe_obstacle(part, obstacle.explain(part)))
+    else return refuse(report.describe_obstacle(part, obstacle.explain(part)))
 
   io.with_stdout(add => add(report.describe_layout(part, found))) catch e {
     return give_up(:output_lost, "the output is incomplete: {e}")

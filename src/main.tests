@@ -425,6 +425,33 @@ test "a page that can't hold a title and one line ends with 2" with scenarios {
   })
 }
 
+const andante = "movement II. Andante\nmeasure 35 play 4\nmeasure 35 play 4"
+
+test "without a pause there's no turn between movements, and the refusal names both"
+    with scenarios {
+  reason = """
+    there's nowhere to turn in measures 1-3, 1 (lines 9-13 of the file)
+      Movement: I. Allegro
+      Movement: II. Andante
+      No turn can be reached from the start, and the pages are full after measure 3.
+      A turn needs 3 s, and there's no rest where a right-hand page can end.
+    """
+
+  with_tool(() => expect_no_layout("{allegro}\n{andante}".replace("x 100", "x 80"), reason))
+}
+
+test "a refusal names only the passage's movement, just as its title was given" with scenarios {
+  title = each("II. Andante", "II. שיר\u{200f}")
+  second = "movement {title}\nmeasure 35 play 4\nmeasure 200 play 4"
+  reason = """
+    there's no room on a line for measure 2 (line 14 of the file)
+      Movement: {title}
+      Its width is 200 mm. A line takes 90.91 mm to 111.111 mm of music.
+    """
+
+  with_tool(() => expect_no_layout("{allegro}\n{second}\nmovement III\nmeasure 9 play 4", reason))
+}
+
 test "input that can't be used ends with 2" with scenarios {
   with_tool(() => {
     expect run_command("x")
@@ -545,11 +572,23 @@ fn expected_plan(part: Part, candidate: [After]) -> List<Text> {
   plan + ["{counted(pages, "page")}, {counted(turns, "turn")}, unevenness {shown(score, 6)}"]
 }
 
+// Each movement is named at the first of its measures that's in the passage.
+fn expected_movements(part: Part, start: Int, end: Int) -> Text {
+  var text = "", unnamed: Text? = none
+  for index, measure in part.measures {
+    if measure.title is not none { unnamed = measure.title }
+    if start <= index < end and unnamed.take() is some(title) { text.add("\n  Movement: {title}") }
+  }
+
+  text
+}
+
+// This ends a refusal's first line, and has the lines that come straight after it.
 fn expected_passage(part: Part, start: Int, end: Int) -> Text {
   first = part.measures[start].label.file_line
   last = part.measures[end - 1].label.file_line
   in_file = if end - start == 1 { "line {first}" } else { "lines {first}-{last}" }
-  "{expected_names(part, start, end)} ({in_file} of the file)"
+  "{expected_names(part, start, end)} ({in_file} of the file){expected_movements(part, start, end)}"
 }
 
 fn expected_barline(part: Part, barline: Int) -> Text {

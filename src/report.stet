@@ -73,7 +73,8 @@ fn describe_turn(part: Part, barline: Size) -> Text {
   "  TURN {name_barline(part, barline)}, in a rest of {seconds(part.rest_at(barline))}{remark}\n"
 }
 
-// The first line names the passage, and the others say why it's in the way.
+// The first line names the passage, any next ones name its movements, and the others say why it's
+// in the way.
 pub fn describe_obstacle(part: Part, found: Obstacle) -> Text {
   proved require is_in_the_way(part, found)
   claim never panics
@@ -88,16 +89,13 @@ pub fn describe_obstacle(part: Part, found: Obstacle) -> Text {
 }
 
 fn explain_too_wide(part: Part, index: Size) -> List<Text> {
-  [
-    "there's no room on a line for {locate(part, index, index + 1)}",
-    "Its width is {millimeters(part.measures[index].width)}. {line_limits(part)}",
-  ]
+  introduce(part, "there's no room on a line for", index, index + 1)
+    + ["Its width is {millimeters(part.measures[index].width)}. {line_limits(part)}"]
 }
 
 fn explain_no_line(part: Part, passage: NoLine) -> List<Text> {
   NoLine { start, end, short_width, long_width } = passage
-  [
-    "the lines can't get through {locate(part, start, end)}",
+  introduce(part, "the lines can't get through", start, end) + [
     line_limits(part),
     "Too little: {name_measures(part, start, end - 1)}, at {millimeters(short_width)}.",
     "Too much: {name_measures(part, start, end)}, at {millimeters(long_width)}.",
@@ -109,8 +107,7 @@ fn explain_no_turn(part: Part, passage: NoTurn) -> List<Text> {
   overflow = "the pages are full {locate_barline(part, reach)}"
   needed = "A turn needs {seconds(part.turn_time)}"
   longest = part.rest_at(longest_rest)
-  var lines: List<Text> = [
-    "there's nowhere to turn in {locate(part, last_turn, reach + 1)}",
+  var lines = introduce(part, "there's nowhere to turn in", last_turn, reach + 1) + [
     if last_turn == 0 {
       "No turn can be reached from the start, and {overflow}."
     } else {
@@ -131,6 +128,20 @@ fn explain_no_turn(part: Part, passage: NoTurn) -> List<Text> {
   }
 
   if part.count_rest == :before { lines.push("Only the rest before a turn is counted.") }
+  lines
+}
+
+// Says what the trouble is and where, and then names each movement that has a measure there.
+fn introduce(part: Part, trouble: Str, start: Size, end: Size) -> List<Text> {
+  var lines: List<Text> = ["{trouble} {locate(part, start, end)}"]
+
+  // The passage's first movement may have begun before it.
+  opening =
+    part.measures[..=start].find_last_where(measure => measure.title is not none) else return lines
+  for measure in part.measures[opening..end] {
+    if measure.title is some(title) { lines.push("Movement: {title}") }
+  }
+
   lines
 }
 

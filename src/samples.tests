@@ -83,7 +83,7 @@ pub fn draw_part(edit rng: Rng) -> Part {
       width: unit * units + error,
       rest: Rest { before, whole },
       label: Label { first: number, last: number, file_line: number + 10 },
-      title: if has_title { "Scène {number}" } else { none },
+      title: if has_title { "Scène {number % 4}" } else { none },
     })
   }
 
