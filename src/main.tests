@@ -452,6 +452,116 @@ test "a refusal names only the passage's movement, just as its title was given" 
   with_tool(() => expect_no_layout("{allegro}\n{second}\nmovement III\nmeasure 9 play 4", reason))
 }
 
+test "a pause makes time to turn between movements" with scenarios {
+  second = """
+    number 0
+    movement II. Andante
+    pause 10
+    beats 1
+    measure 15 play 1
+    beats 3
+    measure 35 play 3
+    """
+  plan = """
+    Page 1 (right), 3 of 4 lines
+      MOVEMENT I. Allegro
+      measures 1-2  natural width
+      measure 3     natural width
+      TURN after measure 3, in a rest of 10 s
+
+    Page 2 (left), 2 of 4 lines
+      MOVEMENT II. Andante
+      measures 0-1  natural width
+
+    2 pages, 1 turn, unevenness 400
+    """
+
+  with_tool(() => expect_plan("{allegro}\n{second}".replace("x 100", "x 80"), plan))
+}
+
+test "a pause is part of the rest before a later turn" with scenarios {
+  input = """
+    page 100 x 20
+    line-height 20
+    stretch 10%
+    squeeze 10%
+    turn 3
+    title-lines 0
+    first-page left
+    count-rest before
+    beats 4
+    tempo 120
+    movement I
+    measure 100 play 3 rest 1
+    movement II
+    beats 2
+    pause 1.5
+    measure 100 rest 2
+    measure 100 rest 1 play 1
+    """
+  plan = """
+    Page 1 (left), 1 of 1 line
+      MOVEMENT I
+      measure 1  natural width
+
+    Page 2 (right), 1 of 1 line
+      MOVEMENT II
+      measure 1  natural width
+      TURN after measure 1, in a rest of 3 s
+
+    Page 3 (left), 1 of 1 line
+      measure 2  natural width
+
+    3 pages, 1 turn, unevenness 0
+    """
+
+  with_tool(() => expect_plan(input, plan))
+}
+
+test "a pause is part of the rest after an earlier turn" with scenarios {
+  input = """
+    page 100 x 40
+    line-height 20
+    stretch 10%
+    squeeze 10%
+    turn 3
+    beats 4
+    tempo 120
+    movement I
+    measure 100 play 3 rest 1
+    measure 40 rest 4
+    movement II
+    pause 4
+    measure 60 rest 1 play 3
+    """
+  plan = """
+    Page 1 (right), 2 of 2 lines
+      MOVEMENT I
+      measure 1  natural width
+      TURN after measure 1, in a rest of 7 s (only 0.5 s before the turn)
+
+    Page 2 (left), 1 of 2 lines
+      measure 2  natural width
+
+    Page 3 (right), 2 of 2 lines
+      MOVEMENT II
+      measure 1  natural width
+
+    3 pages, 1 turn, unevenness 400
+    """
+
+  with_tool(() => expect_plan(input, plan))
+}
+
+test "a pause in the middle of a movement ends with 2" with scenarios {
+  input = "{allegro}\nmovement II. Andante\nmeasure 35 play 4\npause 10\nmeasure 35 play 4"
+  message = `line 14: "pause" has to come between a "movement" line and its first measure`
+  with_tool(() => {
+    expect run_command("-", input: input)
+      == CommandResult { exit_code: 2, stderr: "pageturn: {message}\n" }
+  })
+}
+
 test "input that can't be used ends with 2" with scenarios {
   with_tool(() => {
     expect run_command("x")

@@ -92,6 +92,24 @@ pub spec fn Score.with_multirest(self, words: [List<u8>]) -> Score {
   }
 }
 
+// A rest that lasts just so many milliseconds.
+pub spec fn pause_of(milliseconds: Int) -> Sound {
+  claim result.is_rest
+  claim result.milliseconds().equals(Ratio { numerator: milliseconds, denominator: 1 })
+
+  Sound {
+    beats: Ratio { numerator: milliseconds, denominator: 1000 },
+    tempo: 60_000,
+    is_rest: true,
+  }
+}
+
+// A pause is a rest at the very end of the measure before it.
+pub spec fn Score.with_pause(self, milliseconds: Int) -> Score {
+  last = @measures.last() else return self
+  Score { ..self, measures: @measures[..@measures.size - 1] + [last + [pause_of(milliseconds)]] }
+}
+
 pub spec fn Score.with_line(self, words: [List<u8>]) -> Score {
   value = word_at(words, 1)
   match word_at(words, 0) {
@@ -109,6 +127,7 @@ pub spec fn Score.with_line(self, words: [List<u8>]) -> Score {
     "title-lines" => Score { ..self, title_lines: whole_of(value) }
     "beats" => Score { ..self, beats: beats_of(value) }
     "tempo" => Score { ..self, tempo: thousandths_of(value) }
+    "pause" => @with_pause(thousandths_of(value))
     "measure" => @with_measure(words)
     "multirest" => @with_multirest(words)
     else => self

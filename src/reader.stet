@@ -30,7 +30,7 @@ data Draft {
 }
 
 // A movement that's still waiting for its first measure.
-data Heading { title: Text, file_line: Int }
+data Heading { title: Text, file_line: Int, has_pause: Bool = false }
 
 data WrittenMeasure { width: Length, spans: List<Span>, label: Label, title: Text? }
 
@@ -72,11 +72,12 @@ fn Draft.read_line(edit self, line: Str, raw_line: [u8], file_line: Int) {
     "tempo" => @tempo = read_tempo(edit words)
     "number" => @next_number = words.whole("the next measure's number", least: 0)
     "movement" => @read_movement(edit words, raw_line, file_line)
+    "pause" => @read_pause(edit words)
     "measure" => @read_measure(edit words, file_line)
     "multirest" => @read_multirest(edit words, file_line)
     else => fail expected(
       "page, line-height, stretch, squeeze, turn, count-rest, first-page, title-lines, beats, "
-        + "tempo, number, movement, measure or multirest",
+        + "tempo, number, movement, pause, measure or multirest",
       keyword,
     )
   }
@@ -151,6 +152,21 @@ fn Draft.check_movement_has_measures(self) {
   if @heading is some(heading) {
     fail BadFile { line: heading.file_line, message: "this movement has no measures" }
   }
+}
+
+// The pause becomes a rest at the very end of the earlier movement's last measure.
+fn Draft.read_pause(edit self, edit words: Words) {
+  edit heading = @heading else fail Mistake {
+    message: "\"pause\" has to come between a \"movement\" line and its first measure",
+  }
+
+  if @measures.is_empty() {
+    fail Mistake { message: "the first movement can't have a \"pause\"" }
+  }
+
+  if heading.has_pause { fail Mistake { message: "\"pause\" is given twice" } }
+  heading.has_pause = true
+  @measures[@measures.size - 1].spans.push(timing.pause(words.number("a pause in seconds")))
 }
 
 fn Draft.read_measure(edit self, edit words: Words, file_line: Int) {

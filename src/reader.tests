@@ -127,6 +127,29 @@ test "a movement with no measures is reported at its own line" {
 expect complaint(with_music("measure 9 play 4\nmovement II\nmeasure 9 play 4"))
   == `9: the first "movement" has to come before the first measure`
 
+test "a pause joins the silence on both sides, comes before the barline, and changes no tempo" {
+  music = "tempo 120\nmovement I\nmeasure 9 play 3 rest 1\nmovement II\npause 1.5\nmeasure 9 rest 4"
+  expect read_part(with_music(music)).measures.map(measure => measure.rest)
+    == [Rest { before: 2000, whole: 4000 }, Rest { before: 4000, whole: 4000 }]
+}
+
+test "a pause that's misplaced, repeated or badly written is reported with its line" {
+  first = "movement I\nmeasure 9 play 4"
+  misplaced = `"pause" has to come between a "movement" line and its first measure`
+  (music, message) = each(
+    ("pause 1", "8: {misplaced}"),
+    ("measure 9 play 4\npause 1", "9: {misplaced}"),
+    ("{first}\npause 1\nmovement II", "10: {misplaced}"),
+    ("movement I\npause 0", "9: the first movement can't have a \"pause\""),
+    ("{first}\nmovement II\npause 0\ntempo 90\npause 1", "13: \"pause\" is given twice"),
+    ("{first}\nmovement II\npause", "11: expected a pause in seconds"),
+    ("{first}\nmovement II\npause 0.0001", "11: expected a pause in seconds"),
+    ("{first}\nmovement II\npause 1000000", "11: expected a pause in seconds"),
+  )
+
+  expect complaint(with_music("{music}\nmeasure 9 play 4")).starts_with(message)
+}
+
 test "a mistake is reported with its line" {
   (music, message) = each(
     ("measure 9 play 2 rest 20", `the measure's beats add up to 22, but "beats" is 4`),

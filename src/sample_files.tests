@@ -45,6 +45,13 @@ fn Copyist.change_meter(edit self) -> Text {
   "beats {@spell_beats(@ticks_per_measure)}"
 }
 
+// A listener hears a pause as one long, silent tick.
+fn Copyist.pause(edit self) -> Text {
+  milliseconds = pick(edit @rng, [0, 1, 1500, 10_000])
+  @ticks.push(Tick { ninths: milliseconds * 9, is_silent: true })
+  "pause {thousandths(milliseconds)}"
+}
+
 // Writes what may come between two measures, or must come before the first.
 fn Copyist.write_changes(edit self, is_first: Bool, title: Text?) {
   var changes = List<Text>()
@@ -62,6 +69,12 @@ fn Copyist.write_changes(edit self, is_first: Bool, title: Text?) {
   }
 
   @rng.shuffle(edit changes)
+  if not is_first and changes.find_where(line => line.starts_with("movement")) is some(heading) {
+    if @rng.chance(0.6) {
+      changes.insert(@rng.between(heading + 1, changes.size), @pause())
+    }
+  }
+
   @lines.extend(changes)
 }
 
@@ -123,6 +136,9 @@ pub fn draw_file(edit rng: Rng) -> SampleFile {
   for index, measure in shape.measures {
     if rng.chance(0.5) and settings.pop() is some(setting) { copyist.lines.push(setting) }
     copyist.write_changes(is_first: index == 0, title: measure.title)
+
+    // Any pause among those changes comes before the last measure's closing barline.
+    if index > 0 { written[index - 1].1 = copyist.ticks.size }
     label = copyist.write_measure(measure.width)
     written.push((label, copyist.ticks.size))
   }

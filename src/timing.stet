@@ -29,6 +29,11 @@ pub spec fn Span.sound(self) -> Sound {
 
 pub spec fn as_sounds(spans: [Span]) -> List<Sound> { spans.map(span => span.sound()) }
 
+// A pause is timed as a rest: a beat for each second, at 60 beats per minute.
+pub fn pause(milliseconds: Size) -> Span {
+  Span { beats: Fraction(milliseconds, 1000), tempo: 60_000, is_rest: true }
+}
+
 fn Span.milliseconds(self) -> Fraction {
   claim result.value() == @sound().milliseconds()
 
