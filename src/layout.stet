@@ -6,6 +6,7 @@ import ./rules {
   is_legal, is_line, leads_to, line_unevenness, may_follow, page_unevenness, rows_taken, rows_used,
   unevenness, wins_tie,
 }
+import ./slots { has_slot, row_in, slot_of }
 
 // Where a line begins: at which barline, on which side, and below how many lines of its page. A
 // movement's first line begins with its title.
@@ -22,8 +23,8 @@ pub data Layout { lines: List<Line>, unevenness: Unevenness }
 // unevenness from here to the end of the part.
 data Choice { run: Run, next: Place?, unevenness: Unevenness }
 
-// The choices for each row at one barline. A choice is none if the part can't be finished from
-// there.
+// The choices for each row's slot at one barline. A choice is none if the part can't be finished
+// from there.
 data Choices { left: List<Choice?> = [], right: List<Choice?> = [] }
 
 // Returns none if no layout keeps the part's limits and has time for its turns.
@@ -53,20 +54,22 @@ pub fn most_even(part: Part) -> Layout? {
   choices = choose_everywhere(part)
   var place = Place { barline: 0, side: part.first_side, row: 0 }, lines = List<Line>()
   prove every other: List<Line> {
-    if is_legal(part, other) { is_no_worse(lookup(choices, place), unevenness(part, other)) }
+    if is_legal(part, other) {
+      is_no_worse(lookup(part, choices, place), unevenness(part, other))
+    }
   } by {
     first_beats_layout(part, choices, other)
   }
 
-  first = try choice_at(choices, place)
+  first = try choice_at(part, choices, place)
   loop {
     decreases part.measures.size - place.barline
     invariant is_place(part, place) and leads_to(part, lines, place)
-    invariant follows_table(choices, lines, place)
-    invariant lookup(choices, place) is some(later)
+    invariant follows_table(part, choices, lines, place)
+    invariant lookup(part, choices, place) is some(later)
       and first.unevenness == unevenness_before(part, lines, place) + later.unevenness
 
-    choice = choice_at(choices, place) else panic("a choice only leads where there's another")
+    choice = choice_at(part, choices, place) else panic("a choice only leads where there's another")
     lines.push(Line { place, run: choice.run })
     place = choice.next else {
       prove every other: List<Line> {
@@ -82,13 +85,14 @@ pub fn most_even(part: Part) -> Layout? {
   }
 }
 
-fn choice_at(choices: [Choices], place: Place) -> Choice? {
-  proved require has_entry(choices, place)
-  claim result == lookup(choices, place)
+fn choice_at(part: Part, choices: [Choices], place: Place) -> Choice? {
+  proved require has_entry(part, choices, place)
+  claim result == lookup(part, choices, place)
 
+  slot = slot_of(part.title_lines, place.barline, place.row)
   match place.side {
-    :left => choices[place.barline].left[place.row]
-    :right => choices[place.barline].right[place.row]
+    :left => choices[place.barline].left[slot]
+    :right => choices[place.barline].right[slot]
   }
 }
 
@@ -104,18 +108,14 @@ fn choose_everywhere(part: Part) -> List<Choices> {
     runs = part.runs_from(barline)
     var here = Choices {}
     last_row = min(part.lines_per_page() - part.rows_at(barline), lowest[barline])
-    for row in 0..last_row + 1 {
-      invariant here.left.size == row and here.right.size == row
-      invariant every done in 0..row {
-        is_settled(part, choices, Place { barline, side: :left, row: done }, here.left[done])
-          and is_settled(
-            part,
-            choices,
-            Place { barline, side: :right, row: done },
-            here.right[done],
-          )
-      }
+    slots = slot_of(part.title_lines, barline, last_row) + 1
+    here.left.reserve(slots)
+    here.right.reserve(slots)
+    for slot in 0..slots {
+      invariant here.left.size == slot and here.right.size == slot
+      invariant are_settled(part, choices, barline, here)
 
+      row = row_in(part.title_lines, barline, slot)
       here.left.push(choose(part, choices, Place { barline, side: :left, row }, runs))
       here.right.push(choose(part, choices, Place { barline, side: :right, row }, runs))
     }
@@ -124,10 +124,10 @@ fn choose_everywhere(part: Part) -> List<Choices> {
     choices[barline] = here
     prove every place: Place {
       if is_place(part, place) and place.barline >= barline {
-        is_settled(part, choices, place, lookup(choices, place))
+        is_settled(part, choices, place, lookup(part, choices, place))
       }
     } by {
-      stays_settled(part, before, choices, place, lookup(choices, place))
+      stays_settled(part, before, choices, place, lookup(part, choices, place))
     }
   }
 
@@ -180,22 +180,22 @@ fn choose(part: Part, choices: [Choices], place: Place, runs: [Run]) -> Choice? 
     if part.can_end_page(place.side, run.end) {
       next_page = Place { barline: run.end, side: opposite(place.side), row: 0 }
       page_cost = squared(empty_rows * part.line_height)
-      best = better(best, going_on(choices, run, next_page, line_cost + page_cost))
+      best = better(best, going_on(part, choices, run, next_page, line_cost + page_cost))
     }
 
     if empty_rows >= part.rows_at(run.end) {
       next_row = Place { barline: run.end, side: place.side, row: row_below }
-      best = better(best, going_on(choices, run, next_row, line_cost))
+      best = better(best, going_on(part, choices, run, next_row, line_cost))
     }
   }
 
   best
 }
 
-fn going_on(choices: [Choices], run: Run, next: Place, cost: Unevenness) -> Choice? {
-  proved require has_entry(choices, next)
+fn going_on(part: Part, choices: [Choices], run: Run, next: Place, cost: Unevenness) -> Choice? {
+  proved require has_entry(part, choices, next)
 
-  later = try choice_at(choices, next)
+  later = try choice_at(part, choices, next)
   Choice { run, next, unevenness: cost + later.unevenness }
 }
 

@@ -55,6 +55,14 @@ test "a title takes room, and goes to the next page with its movement's first li
   expect breaks(Part { ..part, title_lines: 0 }) == "1 2"
 }
 
+test "titles may be far taller than the part" {
+  part = with_movements(sample_part(List.filled(8, (100, 3))), [0, 2, 4, 6])
+  tall = Part { ..part, page_height: 999_999_999, line_height: 1, title_lines: 999_999 }
+  expect breaks(tall) == "1 2 3 4 5 6 7 8"
+  expect breaks(Part { ..tall, page_height: 3 * 999_999 + 5 }) == "1 2 3 4 5 | 6 7 8"
+  expect choose_everywhere(tall).all(here => here.left.size <= 5 * 8)
+}
+
 fn expect_the_models_layout(part: Part) {
   best = most_even_candidates(part).first()
   layout = most_even(part) else {

@@ -17,21 +17,26 @@ spec fn most_rows_before(part: Part, barline: Int) -> Int {
 spec fn is_place(part: Part, place: Place) -> Bool {
   place.barline < part.measures.size
     and place.row <= most_rows_before(part, place.barline)
+    and has_slot(part.title_lines, place.barline, place.row)
     and rows_used(part, place) * part.line_height <= part.page_height
 }
 
-spec fn lookup(choices: [Choices], place: Place) -> Choice? {
-  here = try choices.get(place.barline)
-  try (if place.side == :left { here.left.get(place.row) } else { here.right.get(place.row) })
+spec fn lookup(part: Part, choices: [Choices], place: Place) -> Choice? {
+  try entry(part, try choices.get(place.barline), place)
 }
 
-spec fn has_entry(choices: [Choices], place: Place) -> Bool {
-  choices.get(place.barline) is some(here) and place.row < min(here.left.size, here.right.size)
+spec fn entry(part: Part, here: Choices, place: Place) -> Choice?? {
+  slot = slot_of(part.title_lines, place.barline, place.row)
+  if place.side == :left { here.left.get(slot) } else { here.right.get(slot) }
+}
+
+spec fn has_entry(part: Part, choices: [Choices], place: Place) -> Bool {
+  choices.get(place.barline) is some(here) and entry(part, here, place) is not none
 }
 
 spec fn is_filled_from(part: Part, choices: [Choices], start: Int) -> Bool {
   every place: Place {
-    if is_place(part, place) and place.barline >= start { has_entry(choices, place) }
+    if is_place(part, place) and place.barline >= start { has_entry(part, choices, place) }
   }
 }
 
@@ -44,7 +49,7 @@ spec fn total_via(part: Part, choices: [Choices], place: Place, run: Run, next: 
   }
 
   if run.end == part.measures.size or not may_follow(part, place, run, following) { return none }
-  later = try lookup(choices, following)
+  later = try lookup(part, choices, following)
   line_unevenness(part, run) + page_unevenness(part, place, following) + later.unevenness
 }
 
@@ -87,10 +92,21 @@ spec fn is_settled(part: Part, choices: [Choices], place: Place, found: Choice?)
     and every run: Run { beats(part, choices, place, found, run) }
 }
 
+// Each choice that's been made so far at this barline is settled.
+spec fn are_settled(part: Part, choices: [Choices], barline: Int, here: Choices) -> Bool {
+  every place: Place {
+    if is_place(part, place)
+        and place.barline == barline
+        and entry(part, here, place) is some(found) {
+      is_settled(part, choices, place, found)
+    }
+  }
+}
+
 spec fn is_settled_from(part: Part, choices: [Choices], start: Int) -> Bool {
   every place: Place {
     if is_place(part, place) and place.barline >= start {
-      is_settled(part, choices, place, lookup(choices, place))
+      is_settled(part, choices, place, lookup(part, choices, place))
     }
   }
 }
@@ -120,9 +136,9 @@ proof fn first_beats_detour(part: Part, choices: [Choices], lines: [Line], count
   require is_settled_from(part, choices, 0), is_legal(part, lines), 0 <= count < lines.size
   decreases count
   claim is_place(part, lines[count].place)
-  claim if lookup(choices, lines[count].place) is some(later) {
+  claim if lookup(part, choices, lines[count].place) is some(later) {
     is_no_worse(
-      lookup(choices, lines[0].place),
+      lookup(part, choices, lines[0].place),
       unevenness_before(part, lines[..count], lines[count].place) + later.unevenness,
     )
   }
@@ -131,7 +147,7 @@ proof fn first_beats_detour(part: Part, choices: [Choices], lines: [Line], count
     first_beats_detour(part, choices, lines, count - 1)
     line = lines[count - 1]
     prove is_no_worse(
-      lookup(choices, line.place),
+      lookup(part, choices, line.place),
       total_via(part, choices, line.place, line.run, lines[count].place),
     )
   }
@@ -139,12 +155,12 @@ proof fn first_beats_detour(part: Part, choices: [Choices], lines: [Line], count
 
 proof fn first_beats_layout(part: Part, choices: [Choices], lines: [Line]) {
   require is_settled_from(part, choices, 0), is_legal(part, lines)
-  claim is_no_worse(lookup(choices, lines[0].place), unevenness(part, lines))
+  claim is_no_worse(lookup(part, choices, lines[0].place), unevenness(part, lines))
 
   first_beats_detour(part, choices, lines, lines.size - 1)
   last = lines[lines.size - 1]
   prove is_no_worse(
-    lookup(choices, last.place),
+    lookup(part, choices, last.place),
     total_via(part, choices, last.place, last.run, none),
   )
 }
@@ -156,9 +172,9 @@ spec fn place_after(lines: [Line], index: Int, end: Place?) -> Place? {
 }
 
 // Each line is the table's choice at its place, and they lead to `end`.
-spec fn follows_table(choices: [Choices], lines: [Line], end: Place?) -> Bool {
+spec fn follows_table(part: Part, choices: [Choices], lines: [Line], end: Place?) -> Bool {
   every i in 0..lines.size {
-    lookup(choices, lines[i].place) is some(choice)
+    lookup(part, choices, lines[i].place) is some(choice)
       and choice.run == lines[i].run
       and choice.next == place_after(lines, i, end)
   }
@@ -172,7 +188,12 @@ proof fn detour_beats_layout(part: Part, choices: [Choices], lines: [Line], coun
 
   spec line = lines[count]
   spec via = total_via(part, choices, line.place, line.run, place_after(lines, count, none))
-  claim beats_step(lookup(choices, line.place), line.run, place_after(lines, count, none), via)
+  claim beats_step(
+    lookup(part, choices, line.place),
+    line.run,
+    place_after(lines, count, none),
+    via,
+  )
   claim via is some(total)
     and unevenness_before(part, lines[..count], line.place) + total <= unevenness(part, lines)
 
@@ -184,13 +205,13 @@ proof fn detour_beats_layout(part: Part, choices: [Choices], lines: [Line], coun
 // the preferred one.
 proof fn table_wins_tie(part: Part, choices: [Choices], chosen: [Line], other: [Line]) {
   require is_settled_from(part, choices, 0), is_legal(part, chosen), is_legal(part, other)
-  require follows_table(choices, chosen, none)
-  require lookup(choices, other[0].place) is some(first)
+  require follows_table(part, choices, chosen, none)
+  require lookup(part, choices, other[0].place) is some(first)
     and first.unevenness == unevenness(part, other)
   claim wins_tie(chosen, other)
 
   prove every i in 0..other.size {
-    lookup(choices, other[i].place) is some(choice)
+    lookup(part, choices, other[i].place) is some(choice)
       and is_preferred(choice, other[i].run, place_after(other, i, none))
   } by {
     first_beats_detour(part, choices, other, i)
