@@ -6,7 +6,9 @@ import ./rules {
   is_legal, is_line, leads_to, line_unevenness, may_follow, page_unevenness, rows_taken, rows_used,
   unevenness, wins_tie,
 }
-import ./slots { has_slot, row_in, slot_of }
+import ./slots {
+  exact_row, exact_slot, has_slot, row_below_has_slot, row_in, slot_holds_its_row, slot_of,
+}
 
 // Where a line begins: at which barline, on which side, and below how many lines of its page. A
 // movement's first line begins with its title.
@@ -70,6 +72,7 @@ pub fn most_even(part: Part) -> Layout? {
       and first.unevenness == unevenness_before(part, lines, place) + later.unevenness
 
     choice = choice_at(part, choices, place) else panic("a choice only leads where there's another")
+    proof leads_to_place(part, place, choice.run, choice.next)
     lines.push(Line { place, run: choice.run })
     place = choice.next else {
       prove every other: List<Line> {
@@ -109,6 +112,7 @@ fn choose_everywhere(part: Part) -> List<Choices> {
     var here = Choices {}
     last_row = min(part.lines_per_page() - part.rows_at(barline), lowest[barline])
     slots = slot_of(part.title_lines, barline, last_row) + 1
+    proof slots_cover_places(part, barline, last_row)
     here.left.reserve(slots)
     here.right.reserve(slots)
     for slot in 0..slots {
@@ -137,6 +141,11 @@ fn choose_everywhere(part: Part) -> List<Choices> {
 // For each barline, the lowest row that the music before it can fill a page to. Every line holds a
 // measure, so a very tall page can't make the table huge.
 fn lowest_rows(part: Part) -> List<Size> {
+  claim result.size == part.measures.size
+  claim every barline, row in result {
+    row == min(most_rows_before(part, barline), part.lines_per_page())
+  }
+
   var lowest = List<Size>(), row = 0
   for barline in 0..part.measures.size {
     lowest.push(row)
@@ -172,6 +181,7 @@ fn choose(part: Part, choices: [Choices], place: Place, runs: [Run]) -> Choice? 
     invariant every tried in runs[..index] { beats(part, choices, place, best, tried) }
 
     line_cost = squared(part.printed_width(run) - run.width)
+    prove line_cost == line_unevenness(part, run)
     if run.end == part.measures.size {
       best = better(best, Choice { run, next: none, unevenness: line_cost })
       continue
@@ -180,11 +190,14 @@ fn choose(part: Part, choices: [Choices], place: Place, runs: [Run]) -> Choice? 
     if part.can_end_page(place.side, run.end) {
       next_page = Place { barline: run.end, side: opposite(place.side), row: 0 }
       page_cost = squared(empty_rows * part.line_height)
+      proof leads_to_place(part, place, run, next_page)
+      prove page_cost == page_unevenness(part, place, next_page)
       best = better(best, going_on(part, choices, run, next_page, line_cost + page_cost))
     }
 
     if empty_rows >= part.rows_at(run.end) {
       next_row = Place { barline: run.end, side: place.side, row: row_below }
+      proof leads_to_place(part, place, run, next_row)
       best = better(best, going_on(part, choices, run, next_row, line_cost))
     }
   }

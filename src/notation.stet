@@ -142,10 +142,11 @@ pub spec fn score_of(lines: [List<u8>], count: Int) -> Score {
   score_of(lines, count - 1).with_line(words_of(line))
 }
 
-// What a whole file says.
+// What a whole file says. No program can hold a longer text than this allows.
 pub spec fn score_in(file: [u8]) -> Score {
-  lines = file.utf8_lossy().lines()
-  score_of(lines, lines.size)
+  text = file.utf8_lossy()
+  if text.size > Size.max_items() { return Score {} }
+  score_of(text.lines(), text.lines().size)
 }
 
 // The part has the score's settings and measures, and each rest has the silence at its barline and

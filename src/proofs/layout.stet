@@ -21,12 +21,37 @@ spec fn is_place(part: Part, place: Place) -> Bool {
     and rows_used(part, place) * part.line_height <= part.page_height
 }
 
+// The table has a place for any line that may follow one of its own.
+proof fn leads_to_place(part: Part, place: Place, run: Run, next: Place?) {
+  require is_place(part, place), is_line(part, place.barline, run)
+  claim if next is some(following)
+      and run.end < part.measures.size
+      and may_follow(part, place, run, following) {
+    is_place(part, following)
+  }
+
+  row_below_has_slot(part.title_lines, place.barline, place.row, run.end)
+}
+
+// Each place at the barline, down to `last_row`, has a slot of its own.
+proof fn slots_cover_places(part: Part, barline: Int, last_row: Int) {
+  claim every place: Place {
+    if is_place(part, place) and place.barline == barline and place.row <= last_row {
+      slot = exact_slot(part.title_lines, barline, place.row)
+      exact_row(part.title_lines, barline, slot) == place.row
+        and 0 <= slot <= exact_slot(part.title_lines, barline, last_row)
+    }
+  } by {
+    slot_holds_its_row(part.title_lines, barline, place.row, last_row)
+  }
+}
+
 spec fn lookup(part: Part, choices: [Choices], place: Place) -> Choice? {
   try entry(part, try choices.get(place.barline), place)
 }
 
 spec fn entry(part: Part, here: Choices, place: Place) -> Choice?? {
-  slot = slot_of(part.title_lines, place.barline, place.row)
+  slot = exact_slot(part.title_lines, place.barline, place.row)
   if place.side == :left { here.left.get(slot) } else { here.right.get(slot) }
 }
 
@@ -146,6 +171,7 @@ proof fn first_beats_detour(part: Part, choices: [Choices], lines: [Line], count
   if count > 0 {
     first_beats_detour(part, choices, lines, count - 1)
     line = lines[count - 1]
+    leads_to_place(part, line.place, line.run, lines[count].place)
     prove is_no_worse(
       lookup(part, choices, line.place),
       total_via(part, choices, line.place, line.run, lines[count].place),
