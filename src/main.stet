@@ -2,7 +2,9 @@
 import cli
 import io
 import ./layout
-import ./notation { score_in, turns_only_after_silence, turns_only_in_silence }
+import ./notation {
+  keeps_movements_apart, score_in, turns_only_after_silence, turns_only_in_silence,
+}
 import ./obstacle
 import ./obstacle_rules { is_in_the_way }
 import ./reader
@@ -57,6 +59,13 @@ fn main() -> u8 {
       score = score_in(text)
       written == part
         and (score.count_rest == :both or turns_only_after_silence(score, found.lines))
+    }
+  }
+
+  // No line holds measures of two of the text's movements.
+  claim before report.describe_layout(part, found) {
+    any reader.read_part(text) returned written {
+      written == part and keeps_movements_apart(score_in(text), found.lines)
     }
   }
 

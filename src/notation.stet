@@ -31,7 +31,8 @@ pub spec fn beats_of(word: [u8]) -> Ratio {
   }
 }
 
-// What the file has said so far. `beats` and `tempo` are the ones in force.
+// What the file has said so far. `beats` and `tempo` are the ones in force. `titles` has an item
+// for each measure, which is the title of any movement that it begins.
 pub spec data Score {
   page_width: Int = 0,
   page_height: Int = 0,
@@ -44,6 +45,8 @@ pub spec data Score {
   title_lines: Int = 1,
   beats: Ratio = Ratio { numerator: 0, denominator: 1 },
   tempo: Int = 0,
+  next_title: List<u8>? = none,
+  titles: List<List<u8>?> = [],
   widths: List<Int> = [],
   measures: List<List<Sound>> = [],
 }
@@ -78,6 +81,8 @@ pub spec fn Score.with_measure(self, words: [List<u8>]) -> Score {
   Score {
     ..self,
     tempo: tempo_at(words, words.size, @tempo),
+    next_title: none,
+    titles: @titles + [@next_title],
     widths: @widths + [thousandths_of(word_at(words, 1))],
     measures: @measures + [sounds_of(words, words.size, @tempo)],
   }
@@ -87,6 +92,8 @@ pub spec fn Score.with_multirest(self, words: [List<u8>]) -> Score {
   count = Ratio { numerator: whole_of(word_at(words, 3)), denominator: 1 }
   Score {
     ..self,
+    next_title: none,
+    titles: @titles + [@next_title],
     widths: @widths + [thousandths_of(word_at(words, 1))],
     measures: @measures + [[Sound { beats: @beats.times(count), tempo: @tempo, is_rest: true }]],
   }
@@ -127,6 +134,7 @@ pub spec fn Score.with_line(self, words: [List<u8>]) -> Score {
     "title-lines" => Score { ..self, title_lines: whole_of(value) }
     "beats" => Score { ..self, beats: beats_of(value) }
     "tempo" => Score { ..self, tempo: thousandths_of(value) }
+    "movement" => Score { ..self, next_title: words[1..].join(" ") }
     "pause" => @with_pause(thousandths_of(value))
     "measure" => @with_measure(words)
     "multirest" => @with_multirest(words)
@@ -149,9 +157,11 @@ pub spec fn score_in(file: [u8]) -> Score {
   score_of(text.lines(), text.lines().size)
 }
 
-// The part has the score's settings and measures, and each rest has the silence at its barline and
-// the silence before it, rounded down to a millisecond. This says nothing about how measures are
-// numbered.
+pub spec fn bytes_of(title: Text?) -> List<u8>? { (try title).bytes }
+
+// The part has the score's settings, measures and titles, and each rest has the silence at its
+// barline and the silence before it, rounded down to a millisecond. This says nothing about how
+// measures are numbered.
 pub spec fn Score.describes(self, part: Part) -> Bool {
   part.page_width == @page_width
     and part.page_height == @page_height
@@ -163,11 +173,22 @@ pub spec fn Score.describes(self, part: Part) -> Bool {
     and part.first_side == @first_side
     and part.title_lines == @title_lines
     and part.measures.size == @widths.size
+    and part.measures.size == @titles.size
     and every index, measure in part.measures {
       measure.width == @widths[index]
+        and bytes_of(measure.title) == @titles[index]
         and silence_at(@measures, index + 1).rounds_down_to(measure.rest.whole)
         and silence_before(@measures, index + 1).rounds_down_to(measure.rest.before)
     }
+}
+
+// No measure begins a movement unless it's the first on its line.
+pub spec fn keeps_movements_apart(score: Score, lines: [Line]) -> Bool {
+  every line in lines {
+    every index, title in score.titles {
+      if line.place.barline < index < line.run.end { title is none }
+    }
+  }
 }
 
 // Wherever a new page follows a right-hand one, the player is silent for as long as they need.

@@ -3,7 +3,8 @@ import ./layout { Line, Place }
 import ./obstacle { NoLine, NoTurn, Obstacle }
 import ./part { Part, Run }
 import ./rules {
-  can_squeeze, can_stretch, counted_rest, has_time_to_turn, is_line, leads_to, natural_width,
+  can_squeeze, can_stretch, counted_rest, has_time_to_turn, is_in_one_movement, is_line, leads_to,
+  natural_width,
 }
 
 // The music after the barline can be broken into lines, whatever pages they'd be on.
@@ -39,10 +40,11 @@ pub spec fn is_first_too_wide(part: Part, index: Int) -> Bool {
     and all_fit_before(part, index)
 }
 
-// Lines get as far as the passage and no further. It's too much for a line, and too little without
-// its last measure.
+// Lines get as far as the passage and no further. It's within one movement, and is too much for a
+// line, and too little without its last measure.
 pub spec fn stops_the_lines(part: Part, passage: NoLine) -> Bool {
   passage.start + 1 < passage.end <= part.measures.size
+    and is_in_one_movement(part, passage.start, passage.end)
     and lines_can_reach(part, passage.start)
     and (every later in passage.start + 1..=part.measures.size { not lines_can_reach(part, later) })
     and passage.short_width == natural_width(part, passage.start, passage.end - 1)

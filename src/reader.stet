@@ -3,7 +3,7 @@ part proofs/reader
 
 import unicode
 import ./fraction { Fraction }
-import ./notation { Score, score_in, score_of, sounds_of, tempo_at, words_of }
+import ./notation { Score, bytes_of, score_in, score_of, sounds_of, tempo_at, words_of }
 import ./part { CountRest, Label, Length, Measure, Part, Side, Squeeze, Stretch, TitleLines }
 import ./ratio { Ratio }
 import ./timing { Span, Tempo, as_sounds }

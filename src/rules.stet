@@ -180,3 +180,34 @@ pub proof fn never_hurries_a_turn(part: Part, lines: [Line], next: Int) {
       == (lines[i].place.side == :right)
   }
 }
+
+// The lines of the page that are needed by the titles of the measures between two barlines.
+pub spec fn room_for_titles(part: Part, start: Int, end: Int) -> Int {
+  if not (0 <= start <= end <= part.measures.size) { return 0 }
+  part.measures[start..end].sum(measure => if measure.title is none { 0 } else { part.title_lines })
+}
+
+// Take any lines that share a page. It's tall enough for them, and for the title of every movement
+// that has its first measure among them.
+pub proof fn has_room_for_every_title(part: Part, lines: [Line], first: Int, last: Int) {
+  require is_legal(part, lines), 0 <= first <= last < lines.size
+  require every i in first + 1..=last { lines[i].place.row > 0 }
+
+  spec start = lines[first].place.barline
+  spec titles = room_for_titles(part, start, lines[last].run.end)
+  claim start < lines[last].run.end <= part.measures.size
+  claim (last - first + 1 + titles) * part.line_height <= part.page_height
+
+  prove every line in lines {
+    room_for_titles(part, line.place.barline, line.run.end) + 1
+      == rows_taken(part, line.place.barline)
+  }
+
+  prove every i in first..=last {
+    start < lines[i].run.end
+      and i - first + 1 + room_for_titles(part, start, lines[i].run.end)
+        <= rows_used(part, lines[i].place)
+  }
+
+  prove rows_used(part, lines[last].place) * part.line_height <= part.page_height
+}

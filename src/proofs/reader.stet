@@ -18,6 +18,8 @@ spec fn Draft.score(self) -> Score {
       Ratio { numerator: 0, denominator: 1 }
     },
     tempo: @tempo else 0,
+    next_title: bytes_of(@heading?.title),
+    titles: @measures.map(measure => bytes_of(measure.title)),
     widths: @measures.map(measure => Int(measure.width)),
     measures: @measures.map(measure => as_sounds(measure.spans)),
   }
