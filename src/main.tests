@@ -63,6 +63,16 @@ test "the README's example turns where the orchestra slows down" with scenarios 
   })
 }
 
+const oboe_example: [u8] = embed "../examples/oboe.part"
+
+test "the README's example with movements turns in its pause" with scenarios {
+  with_tool(() => {
+    plan = run_command("-", input: oboe_example.utf8_lossy()).stdout
+    expect plan.contains("  TURN after measure 3, in a rest of 10.5 s\n")
+    expect plan.ends_with("2 pages, 1 turn, unevenness 661\n")
+  })
+}
+
 fn expect_plan(input: Str, plan: Str) {
   expect run_command("-", input: input) == CommandResult { stdout: "{plan}\n" }
 }
