@@ -6,9 +6,7 @@ import ./rules {
   is_legal, is_line, leads_to, line_unevenness, may_follow, page_unevenness, rows_taken, rows_used,
   unevenness, wins_tie,
 }
-import ./slots {
-  exact_row, exact_slot, has_slot, row_below_has_slot, row_in, slot_holds_its_row, slot_of,
-}
+import ./slots { exact_row, exact_slot, has_slot, row_in, slot_of }
 
 // Where a line begins: at which barline, on which side, and below how many lines of its page. A
 // movement's first line begins with its title.
@@ -117,7 +115,6 @@ fn choose_everywhere(part: Part) -> List<Choices> {
     here.right.reserve(slots)
     for slot in 0..slots {
       invariant here.left.size == slot and here.right.size == slot
-      invariant are_settled(part, choices, barline, here)
 
       row = row_in(part.title_lines, barline, slot)
       here.left.push(choose(part, choices, Place { barline, side: :left, row }, runs))

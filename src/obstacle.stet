@@ -89,7 +89,6 @@ fn find_no_line(part: Part) -> NoLine {
     invariant 0 <= start < part.measures.size and start <= barline and lines_can_reach(part, start)
     invariant every later in start + 1..barline { not lines_can_reach(part, later) }
 
-    prove is_reached[barline] == lines_can_reach(part, barline)
     if not is_reached[barline] { continue }
     start = barline
     runs = part.runs_from(barline)
@@ -105,6 +104,7 @@ fn find_no_line(part: Part) -> NoLine {
 
   proof stays_stuck(part, start)
   prove not lines_can_reach(part, part.measures.size) by {
+    // Lines that reached the end would have finished.
     if lines_can_reach(part, part.measures.size) { stays_stuck(part, part.measures.size) }
   }
 

@@ -97,7 +97,6 @@ pub fn Part.runs_from(self, start: Size) -> List<Run> {
   widest = @widest_line()
   var runs = List<Run>(), width = 0
   for index in start..@measures.size {
-    invariant is_shortest_first(runs) and every run in runs { run.end <= index }
     invariant width == natural_width(self, start, index)
     invariant every run: Run {
       if is_line(self, start, run) and run.end <= index { runs.has(run) }

@@ -208,6 +208,4 @@ pub proof fn has_room_for_every_title(part: Part, lines: [Line], first: Int, las
       and i - first + 1 + room_for_titles(part, start, lines[i].run.end)
         <= rows_used(part, lines[i].place)
   }
-
-  prove rows_used(part, lines[last].place) * part.line_height <= part.page_height
 }

@@ -33,22 +33,6 @@ pub fn row_in(title_lines: TitleLines, barline: Size, slot: Size) -> Size {
   slot / (barline + 1) * title_lines + slot % (barline + 1)
 }
 
-// No two rows share a slot, and a lower row never has an earlier one.
-pub proof fn slot_holds_its_row(title_lines: Int, barline: Int, row: Int, last_row: Int) {
-  require 0 <= row <= last_row, has_slot(title_lines, barline, row)
-
-  spec slot = exact_slot(title_lines, barline, row)
-  claim exact_row(title_lines, barline, slot) == row
-  claim 0 <= slot <= exact_slot(title_lines, barline, last_row)
-}
-
-// The row below a line has a slot at any later barline, whether or not that line has a title.
-pub proof fn row_below_has_slot(title_lines: Int, barline: Int, row: Int, later: Int) {
-  require 0 <= row, barline < later, has_slot(title_lines, barline, row)
-  claim has_slot(title_lines, later, row + 1)
-  claim has_slot(title_lines, later, row + title_lines + 1)
-}
-
 test "only the rows that titles and earlier lines can reach have slots" {
   rows = [0, 1, 2, 10, 11, 12, 20]
   for slot, row in rows {

@@ -29,8 +29,6 @@ proof fn leads_to_place(part: Part, place: Place, run: Run, next: Place?) {
       and may_follow(part, place, run, following) {
     is_place(part, following)
   }
-
-  row_below_has_slot(part.title_lines, place.barline, place.row, run.end)
 }
 
 // Each place at the barline, down to `last_row`, has a slot of its own.
@@ -41,8 +39,6 @@ proof fn slots_cover_places(part: Part, barline: Int, last_row: Int) {
       exact_row(part.title_lines, barline, slot) == place.row
         and 0 <= slot <= exact_slot(part.title_lines, barline, last_row)
     }
-  } by {
-    slot_holds_its_row(part.title_lines, barline, place.row, last_row)
   }
 }
 
@@ -115,17 +111,6 @@ spec fn beats(part: Part, choices: [Choices], place: Place, found: Choice?, run:
 spec fn is_settled(part: Part, choices: [Choices], place: Place, found: Choice?) -> Bool {
   is_sound(part, choices, place, found)
     and every run: Run { beats(part, choices, place, found, run) }
-}
-
-// Each choice that's been made so far at this barline is settled.
-spec fn are_settled(part: Part, choices: [Choices], barline: Int, here: Choices) -> Bool {
-  every place: Place {
-    if is_place(part, place)
-        and place.barline == barline
-        and entry(part, here, place) is some(found) {
-      is_settled(part, choices, place, found)
-    }
-  }
 }
 
 spec fn is_settled_from(part: Part, choices: [Choices], start: Int) -> Bool {
