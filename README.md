@@ -38,7 +38,7 @@ It exits with 0 for a plan, 1 if there's no layout, 2 for a mistake in the file 
 Each line says one thing, and `#` begins a comment. Lengths are in millimeters. Numbers are below a
 million, with up to three decimal places, and beats may also be fractions, such as `2/3`.
 
-These settings are given once each, anywhere in the file. Only the last two are optional:
+These settings are given once each, anywhere in the file. Only the last three are optional:
 
 | Setting | Meaning |
 |-|-|
@@ -49,6 +49,7 @@ These settings are given once each, anywhere in the file. Only the last two are 
 | `turn 3` | The seconds that the player needs for a turn |
 | `first-page left` | The side that the music starts on, which is otherwise `right` |
 | `count-rest before` | Count only the rest before a turn. It's otherwise `both`, for both sides of the barline |
+| `title-lines 2` | How many of the page's lines each movement's title takes, which may be 0 and is otherwise 1 |
 
 The music is given in order:
 
@@ -59,7 +60,60 @@ The music is given in order:
 | `measure 32 play 2.5 rest 1.5` | A measure's natural width, and then its beats in order, which must add up to `beats` |
 | `measure 28 rest 2 tempo 60 rest 2` | The tempo may change within a measure, and then stays changed |
 | `multirest 30 measures 8` | A multi-measure rest: one symbol 30 mm wide, which is never split |
-| `number 0` | The next measure's number, for a pickup or a new movement. The first is otherwise 1 |
+| `number 0` | The next measure's number, as for a pickup. The first of the part or of a movement is otherwise 1 |
+| `movement II. Andante` | A movement with this title begins at the next measure |
+| `pause 10` | The seconds between this movement and the one before |
+
+### Movements
+
+A part with movements has its first `movement` line before any measure, as examples/oboe.part does:
+
+    # Three short movements. The only time to turn is between the first two.
+    page 170 x 100
+    line-height 25
+    stretch 25%
+    squeeze 10%
+    turn 4
+
+    movement I. Allegro
+    beats 4
+    tempo 120
+    measure 80 play 4
+    measure 84 play 4
+    measure 50 play 3 rest 1
+
+    movement II. Scène aux champs
+    pause 10
+    tempo 60
+    measure 70 play 4
+    measure 60 play 4
+
+    movement III. Finale  # attacca, so there's no pause
+    tempo 144
+    multirest 40 measures 8
+    measure 75 play 4
+
+Its plan has a line for each title:
+
+    $ tmp/main examples/oboe.part
+    Page 1 (right), 3 of 4 lines
+      MOVEMENT I. Allegro
+      measures 1-2  stretched 3.7%
+      measure 3     natural width
+      TURN after measure 3, in a rest of 10.5 s
+
+    Page 2 (left), 4 of 4 lines
+      MOVEMENT II. Scène aux champs
+      measures 1-2  natural width
+      MOVEMENT III. Finale
+      measures 1-9  natural width
+
+    2 pages, 1 turn, unevenness 661
+
+A title may be any UTF-8 text without control characters. A `#` still begins a comment, so write
+"C♯ minor" or "C-sharp minor". A `pause` is optional, and goes once between a `movement` line and its
+first measure, but never in the first movement. Every movement needs a measure, and a page has to
+hold a title and one line.
 
 ## How it chooses
 
@@ -69,12 +123,16 @@ The music is given in order:
 - **Remarks.** A player can't see the rest that's on the next page. So where the rest before a turn
   is shorter than they need, the TURN line gives it, as in "(only 2.5 s before the turn)". Print a
   warning at the foot of that page, or rule such turns out with `count-rest before`.
-- **Only written rests count,** even where the numbers start again or after the player's last note.
+- **Only written rests and pauses count,** even where a movement begins, where the numbers start
+  again or after the player's last note. A pause is timed as a rest at the very end of the earlier
+  movement's last measure, so it joins the silence on both sides.
 - **Repeats aren't planned,** and rests are timed in written order. So check by hand any turn inside
   a repeated passage, or at its ends.
-- **Lines.** Each fills the page's width, but a short last line keeps its natural width.
+- **Lines.** Each movement begins a new line. A line fills the page's width, but the last of a
+  movement or of the part keeps its natural width if it's short.
 - **Pages.** A page may be short, down to one line, but is never blank. If the first turn is the
-  trouble, try `first-page left`.
+  trouble, try `first-page left`. A movement may begin partway down a page, but its title and first
+  line share a page. A title's lines count as lines of that page, for unevenness too.
 - **Unevenness** is a sum of squares, in mm². Each line adds the square of the width that it gains
   or loses, and each page but the last adds the square of the height of the lines that it lacks. So
   several small adjustments beat one large one.
@@ -83,17 +141,20 @@ The music is given in order:
 
 **Reading and timing.** For any file that's accepted, it's proved that:
 
-- The planner gets the settings and the measures' widths that the text gives.
+- The planner gets the settings and the measures' widths that the text gives, and each movement's
+  title with its first measure.
 - The planner gets the whole unbroken silence that the text describes at each barline, and the part
-  of it that comes before the barline. Each has every beat at the tempo in force, and is worked out
-  exactly and then rounded down to a millisecond. That rounding never decides whether a turn is
-  allowed, or whether it gets a remark.
+  of it that comes before the barline. Each has every beat at the tempo in force and any pause at
+  its given length, and is worked out exactly and then rounded down to a millisecond. That rounding
+  never decides whether a turn is allowed, or whether it gets a remark.
 
-**The layout.** With either choice of `count-rest`, it's proved of the layout that's passed on to be
-printed that:
+**The layout.** With either choice of `count-rest`, and with or without movements, it's proved of the
+layout that's passed on to be printed that:
 
 - Every measure is on exactly one line, in order. No line passes the limits on stretching and
   squeezing, and no page holds more lines than fit.
+- No line holds measures of two movements. Each page is tall enough for its lines together with the
+  titles of all the movements that begin on it.
 - Every turn is in a silence that the text makes at least as long as the player needs. Each turn is
   judged alone, so two turns may share a silence that's shorter than both together.
 - With `count-rest before`, the player has already been silent for that long at the end of each page
@@ -106,12 +167,12 @@ printed that:
 with a remark just when the rest before that turn is shorter than the player needs. That no other
 text looks like a remark, and the figure in it, are only tested.
 
-**No layout.** With either choice, it's proved that the search finds none only when there is none,
+**No layout.** In all those cases, it's proved that the search finds none only when there is none,
 and that a passage in the way is then always found. It's the first of these that applies:
 
 - The first measure that's too wide for any line.
-- The measures just after the furthest barline that lines can reach, which are too much for a line,
-  and too little without the last of them.
+- The measures just after the furthest barline that lines can reach, which are in one movement, are
+  too much for a line, and are too little without the last of them.
 - The measures from the latest turn that can be reached, or the start, to just past the furthest end
   of a right-hand page. The longest rest that's named is the longest where such a page can end, and
   the rest that's named as long enough is the passage's last. Page ends that leave music that makes
@@ -131,13 +192,16 @@ that it divides both numbers. The program would stop there, and not time a rest 
 
 - That a good file is accepted, and that a mistake is refused with its line. That includes beats that
   don't add up, and a stray line break, either of which could make a rest look longer than it is.
-  The tests draw files, and then make slips on every line of them.
+  It also includes a `pause` that's misplaced or repeated, a bad title, and a `movement` that has no
+  measures or comes too late. The tests draw files, and then make slips on every line of them.
 - The numbers of the measures, and their lines in the file.
-- The other words and figures that are printed, and the exit codes. For drawn files, the whole plan is
-  compared with a model that listens tick by tick and tries every layout, and the whole refusal is
-  compared with the passage that was found.
+- The other words and figures that are printed, including the titles in plans and refusals, and the
+  exit codes. For drawn files, the whole plan is compared with a model that listens tick by tick and
+  tries every layout, and the whole refusal is compared with the passage that was found.
 - Getting the text from the file, and that reading and timing it don't crash.
 
 Time and memory grow with the number of measures times the lines on a page. With 12 lines to a page,
-100,000 measures take about 0.2 s and 150 MB, but 4,000 measures on one endless page take 1.2 GB.
-Time also grows with the measures that fit on a line.
+100,000 measures take about 0.2 s and 150 MB, but 4,000 measures on one endless page take 0.9 GB.
+Titles' lines count too: on such a page, 1,000 measures with four titles of 999,999 lines take
+0.2 GB, and 300 measures with one each take 1 GB. Time also grows with the measures that fit on a
+line.
