@@ -12,13 +12,14 @@ None.
 3. Otherwise, every turn where I haven't is pointed out in the plan, and no other is.
 4. Every measure is printed once, in order.
 5. No line is stretched or squeezed past my limits, and no page has more lines than fit on it.
-6. With either choice of `count-rest`, and with or without movements, no layout that keeps these
-   rules is more even than the one that I get.
+6. With either choice of `count-rest`, and with or without movements or `new-page`, no layout that
+   keeps these rules is more even than the one that I get.
 7. In all those cases, I'm told that there's no layout only when there's none, and I'm shown the
    passage in the way.
 8. A mistake in my file is pointed out, and is never guessed around.
 9. No line holds measures of two movements, and every title has its room on the page with its
    movement's first line.
+10. In every plan that I get, each movement that I marked `new-page` is the first thing on its page.
 
 ## Other rules
 - Each turn is judged alone, so two turns may share one silence, even if it's shorter than both
@@ -29,6 +30,8 @@ None.
   before a turn between the two. `pause 0` adds nothing, but is still that movement's one pause.
 - A movement's last line, if it's short, keeps its natural width and adds no unevenness. A short
   page adds unevenness even where a movement ends.
+- `new-page` makes no time for a turn. If there's too little before that movement, it has to begin
+  on a right-hand page, and if the earlier music can't end on a left-hand one, there's no layout.
 - A title's lines count as lines of its page, but the plan has one line for it, outside the columns.
 - A movement's first measure is number 1, unless there's a `number` since the previous measure, on
   either side of the `movement` line.
