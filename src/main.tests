@@ -572,6 +572,25 @@ test "a pause in the middle of a movement ends with 2" with scenarios {
   })
 }
 
+// The settings of `allegro`, so a page holds five lines and the music begins on line 8.
+fn on_tall_pages(lines: [Str]) -> Text { "{allegro.cut_text("movement").0}{lines.join("\n")}\n" }
+
+test "a new-page that's misplaced or repeated ends with 2" with scenarios {
+  (heading, message) = each(
+    (
+      "new-page\nmovement II\npause 10",
+      `line 10: "new-page" has to come between a "movement" line and its first measure`,
+    ),
+    ("movement II\nnew-page\npause 10\nnew-page", `line 13: "new-page" is given twice`),
+  )
+
+  input = on_tall_pages(["movement I", "measure 100 play 4", heading, "measure 60 play 4"])
+  with_tool(() => {
+    expect run_command("-", input: input)
+      == CommandResult { exit_code: 2, stderr: "pageturn: {message}\n" }
+  })
+}
+
 test "input that can't be used ends with 2" with scenarios {
   with_tool(() => {
     expect run_command("x")

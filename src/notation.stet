@@ -32,7 +32,8 @@ pub spec fn beats_of(word: [u8]) -> Ratio {
 }
 
 // What the file has said so far. `beats` and `tempo` are the ones in force. `titles` has an item
-// for each measure, which is the title of any movement that it begins.
+// for each measure, which is the title of any movement that it begins. So has `new_pages`, which
+// says whether that movement is marked "new-page".
 pub spec data Score {
   page_width: Int = 0,
   page_height: Int = 0,
@@ -47,6 +48,8 @@ pub spec data Score {
   tempo: Int = 0,
   next_title: List<u8>? = none,
   titles: List<List<u8>?> = [],
+  next_new_page: Bool = false,
+  new_pages: List<Bool> = [],
   widths: List<Int> = [],
   measures: List<List<Sound>> = [],
 }
@@ -83,6 +86,8 @@ pub spec fn Score.with_measure(self, words: [List<u8>]) -> Score {
     tempo: tempo_at(words, words.size, @tempo),
     next_title: none,
     titles: @titles + [@next_title],
+    next_new_page: false,
+    new_pages: @new_pages + [@next_new_page],
     widths: @widths + [thousandths_of(word_at(words, 1))],
     measures: @measures + [sounds_of(words, words.size, @tempo)],
   }
@@ -94,6 +99,8 @@ pub spec fn Score.with_multirest(self, words: [List<u8>]) -> Score {
     ..self,
     next_title: none,
     titles: @titles + [@next_title],
+    next_new_page: false,
+    new_pages: @new_pages + [@next_new_page],
     widths: @widths + [thousandths_of(word_at(words, 1))],
     measures: @measures + [[Sound { beats: @beats.times(count), tempo: @tempo, is_rest: true }]],
   }
@@ -136,6 +143,7 @@ pub spec fn Score.with_line(self, words: [List<u8>]) -> Score {
     "tempo" => Score { ..self, tempo: thousandths_of(value) }
     "movement" => Score { ..self, next_title: words[1..].join(" ") }
     "pause" => @with_pause(thousandths_of(value))
+    "new-page" => Score { ..self, next_new_page: true }
     "measure" => @with_measure(words)
     "multirest" => @with_multirest(words)
     else => self
@@ -159,9 +167,9 @@ pub spec fn score_in(file: [u8]) -> Score {
 
 pub spec fn bytes_of(title: Text?) -> List<u8>? { (try title).bytes }
 
-// The part has the score's settings, measures and titles, and each rest has the silence at its
-// barline and the silence before it, rounded down to a millisecond. This says nothing about how
-// measures are numbered.
+// The part has the score's settings, measures, titles and new pages, and each rest has the silence
+// at its barline and the silence before it, rounded down to a millisecond. This says nothing about
+// how measures are numbered.
 pub spec fn Score.describes(self, part: Part) -> Bool {
   part.page_width == @page_width
     and part.page_height == @page_height
@@ -174,9 +182,11 @@ pub spec fn Score.describes(self, part: Part) -> Bool {
     and part.title_lines == @title_lines
     and part.measures.size == @widths.size
     and part.measures.size == @titles.size
+    and part.measures.size == @new_pages.size
     and every index, measure in part.measures {
       measure.width == @widths[index]
         and bytes_of(measure.title) == @titles[index]
+        and measure.needs_new_page == @new_pages[index]
         and silence_at(@measures, index + 1).rounds_down_to(measure.rest.whole)
         and silence_before(@measures, index + 1).rounds_down_to(measure.rest.before)
     }

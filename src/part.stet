@@ -23,8 +23,15 @@ pub table opposite(side: Side) -> Side {
 pub type CountRest = before | both
 
 // A multi-measure rest is printed as one symbol, so it's one Measure. `rest` is the one at its
-// closing barline. A measure has a title if it's the first of a movement.
-pub data Measure { width: Length, rest: Rest, label: Label, title: Text? = none }
+// closing barline. A measure has a title if it's the first of a movement, and only then may it need
+// a new page.
+pub data Measure {
+  width: Length,
+  rest: Rest,
+  label: Label,
+  title: Text? = none,
+  needs_new_page: Bool = false,
+} where title is not none or not needs_new_page
 
 // How a person finds a measure: by the numbers that it covers, or by its line in the file.
 pub data Label { first: Size, last: Size, file_line: Int }

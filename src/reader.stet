@@ -30,9 +30,15 @@ data Draft {
 }
 
 // A movement that's still waiting for its first measure.
-data Heading { title: Text, file_line: Int, has_pause: Bool = false }
+data Heading { title: Text, file_line: Int, has_pause: Bool = false, needs_new_page: Bool = false }
 
-data WrittenMeasure { width: Length, spans: List<Span>, label: Label, title: Text? }
+data WrittenMeasure {
+  width: Length,
+  spans: List<Span>,
+  label: Label,
+  title: Text?,
+  needs_new_page: Bool,
+}
 
 pub fn read_part(file: [u8]) -> Part {
   claim if succeeds { score_in(file).describes(result) }
@@ -73,11 +79,12 @@ fn Draft.read_line(edit self, line: Str, raw_line: [u8], file_line: Int) {
     "number" => @next_number = words.whole("the next measure's number", least: 0)
     "movement" => @read_movement(edit words, raw_line, file_line)
     "pause" => @read_pause(edit words)
+    "new-page" => @read_new_page()
     "measure" => @read_measure(edit words, file_line)
     "multirest" => @read_multirest(edit words, file_line)
     else => fail expected(
       "page, line-height, stretch, squeeze, turn, count-rest, first-page, title-lines, beats, "
-        + "tempo, number, movement, pause, measure or multirest",
+        + "tempo, number, movement, pause, new-page, measure or multirest",
       keyword,
     )
   }
@@ -156,10 +163,7 @@ fn Draft.check_movement_has_measures(self) {
 
 // The pause becomes a rest at the very end of the earlier movement's last measure.
 fn Draft.read_pause(edit self, edit words: Words) {
-  edit heading = @heading else fail Mistake {
-    message: "\"pause\" has to come between a \"movement\" line and its first measure",
-  }
-
+  edit heading = @heading else fail outside_heading("pause")
   if @measures.is_empty() {
     fail Mistake { message: "the first movement can't have a \"pause\"" }
   }
@@ -167,6 +171,16 @@ fn Draft.read_pause(edit self, edit words: Words) {
   if heading.has_pause { fail Mistake { message: "\"pause\" is given twice" } }
   heading.has_pause = true
   @measures[@measures.size - 1].spans.push(timing.pause(words.number("a pause in seconds")))
+}
+
+fn Draft.read_new_page(edit self) {
+  edit heading = @heading else fail outside_heading("new-page")
+  if heading.needs_new_page { fail Mistake { message: "\"new-page\" is given twice" } }
+  heading.needs_new_page = true
+}
+
+fn outside_heading(keyword: Str) -> Mistake {
+  Mistake { message: "\"{keyword}\" has to come between a \"movement\" line and its first measure" }
 }
 
 fn Draft.read_measure(edit self, edit words: Words, file_line: Int) {
@@ -221,11 +235,12 @@ fn Draft.read_multirest(edit self, edit words: Words, file_line: Int) {
 }
 
 fn Draft.add_measure(edit self, width: Length, take spans: List<Span>, count: Int, file_line: Int) {
+  needs_new_page = @heading is some(heading) and heading.needs_new_page
   title = @heading.take()?.title
   previous = if title is none and @measures.last() is some(last) { last.label.last } else { 0 }
   first = @next_number.take() else (previous + 1)
   label = Label { first, last: first + count - 1, file_line }
-  @measures.push(WrittenMeasure { width, spans, label, title })
+  @measures.push(WrittenMeasure { width, spans, label, title, needs_new_page })
 }
 
 fn Draft.beats_in_force(self) -> Fraction {
@@ -256,8 +271,8 @@ fn Draft.finish(self) -> Part {
   rests = timing.rests_after(@measures.map(measure => measure.spans))
   var measures = List<Measure>()
   for index, written in @measures {
-    WrittenMeasure { width, label, title, .. } = written
-    measures.push(Measure { width, rest: rests[index], label, title })
+    WrittenMeasure { width, label, title, needs_new_page, .. } = written
+    measures.push(Measure { width, rest: rests[index], label, title, needs_new_page })
   }
 
   Part {

@@ -118,6 +118,7 @@ test "a movement with no measures is reported at its own line" {
     ("movement I", 8),
     ("movement I\ntempo 90\nmovement II\nmeasure 9 play 4", 8),
     ("movement I\nmovement", 8),
+    ("movement I\nnew-page", 8),
     ("movement I\nmeasure 9 play 4\nmovement II\n# tacet\n", 10),
   )
 
@@ -149,6 +150,32 @@ test "a pause that's misplaced, repeated or badly written is reported with its l
 
   expect complaint(with_music("{music}\nmeasure 9 play 4")).starts_with(message)
 }
+
+test "new-page goes anywhere in a movement's heading, and marks only its first measure" {
+  heading = each("new-page", "new-page# solo\nnumber 0\npause 5", "pause 5\nnumber 0\n\tnew-page ")
+  opening = each("measure 9 play 4", "multirest 9 measures 2")
+  second = "movement II\n{heading}\n{opening}\n{opening}"
+  part = read_part(with_music("movement I\n{opening}\n{second}\nmovement III\n{opening}"))
+  expect part.measures.map(measure => measure.needs_new_page) == [false, true, false, false]
+}
+
+test "a new-page that's misplaced, repeated or followed by a word is reported with its line" {
+  first = "movement I\nmeasure 9 play 4"
+  misplaced = `"new-page" has to come between a "movement" line and its first measure`
+  (music, message) = each(
+    ("new-page", "8: {misplaced}"),
+    ("new-page\nmovement I", "8: {misplaced}"),
+    ("{first}\nnew-page", "10: {misplaced}"),
+    ("{first}\nnew-page\nmovement II", "10: {misplaced}"),
+    ("movement I\nnew-page\nnew-page", `10: "new-page" is given twice`),
+    ("{first}\nmovement II\nnew-page\npause 1\nnew-page", `13: "new-page" is given twice`),
+    ("movement I\nnew-page right", `9: expected the end of the line, but found "right"`),
+  )
+
+  expect complaint(with_music(music + each("", "\nmeasure 9 play 4"))) == message
+}
+
+expect complaint(with_music("movement I\nnewpage")).contains(" new-page, ")
 
 test "a mistake is reported with its line" {
   (music, message) = each(
