@@ -192,7 +192,7 @@ fn choose(part: Part, choices: [Choices], place: Place, runs: [Run]) -> Choice? 
       best = better(best, going_on(part, choices, run, next_page, line_cost + page_cost))
     }
 
-    if empty_rows >= part.rows_at(run.end) {
+    if part.can_share_page(run.end, empty_rows) {
       next_row = Place { barline: run.end, side: place.side, row: row_below }
       proof leads_to_place(part, place, run, next_row)
       best = better(best, going_on(part, choices, run, next_row, line_cost))

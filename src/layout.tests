@@ -1,6 +1,8 @@
 import random
+import ./part { Measure }
 import ./samples {
   After, SmallPart, draw_part, judge, most_even_candidates, sample_part, with_movements,
+  with_new_page,
 }
 
 // Writes the barline that each line ends at, with a bar between pages.
@@ -63,6 +65,24 @@ test "titles may be far taller than the part" {
   expect choose_everywhere(tall).all(here => here.left.size <= 5 * 8)
 }
 
+test "a new page may be on either side, but none is left blank to avoid a turn" {
+  part = with_new_page(with_movements(sample_part(List.filled(3, (100, 0)), 9), [0, 1, 2]), 1)
+  expect breaks(Part { ..part, turn_time: 0 }) == "1 | 2 3"
+  expect breaks(Part { ..part, first_side: :left }) == "1 | 2 3"
+  expect breaks(part) == "none"
+}
+
+test "the earlier music takes another page, if there's no time to turn to a new one" {
+  part = with_movements(sample_part([(100, 3), (100, 0), (100, 0)], lines_per_page: 9), [0, 2])
+  expect breaks(part) == "1 2 3"
+  expect breaks(with_new_page(part, 2)) == "1 | 2 | 3"
+}
+
+test "a tie before a new page still goes to the fuller page" {
+  part = with_movements(sample_part(List.filled(5, (100, 3)), lines_per_page: 4), [0, 4])
+  expect breaks(with_new_page(part, 4)) == "1 2 | 3 4 | 5"
+}
+
 fn expect_the_models_layout(part: Part) {
   best = most_even_candidates(part).first()
   layout = most_even(part) else {
@@ -102,4 +122,15 @@ test "drawn parts have no layout, one best, and both kinds of tie" {
 
   expect winning_moves.count(after => after == :same_line) >= 10
   expect winning_moves.count(after => after == :new_line) >= 10
+}
+
+test "drawn parts have new pages that change the layout, and that leave none" {
+  var rng = random.new(1)
+  changed = List.filled_by(5000, _ => draw_part(edit rng)).filter_map(part => {
+    unmarked = part.measures.map(measure => Measure { ..measure, needs_new_page: false })
+    if breaks(part) == breaks(Part { ..part, measures: unmarked }) { none } else { breaks(part) }
+  })
+
+  expect changed.count(found => found == "none") >= 10
+  expect changed.count(found => found != "none") >= 10
 }

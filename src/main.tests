@@ -575,6 +575,169 @@ test "a pause in the middle of a movement ends with 2" with scenarios {
 // The settings of `allegro`, so a page holds five lines and the music begins on line 8.
 fn on_tall_pages(lines: [Str]) -> Text { "{allegro.cut_text("movement").0}{lines.join("\n")}\n" }
 
+test "a movement marked new-page begins one, though it would fit below" with scenarios {
+  input = "{allegro}\n{andante}".replace("Andante", "Andante\npause 10\nnew-page")
+  plan = """
+    Page 1 (right), 3 of 5 lines
+      MOVEMENT I. Allegro
+      measures 1-2  natural width
+      measure 3     natural width
+      TURN after measure 3, in a rest of 10 s
+
+    Page 2 (left), 2 of 5 lines
+      MOVEMENT II. Andante
+      measures 1-2  natural width
+
+    2 pages, 1 turn, unevenness 1600
+    """
+
+  with_tool(() => expect_plan(input, plan))
+}
+
+test "a later movement may share a new page" with scenarios {
+  input = """
+    page 100 x 120
+    line-height 20
+    stretch 10%
+    squeeze 10%
+    turn 3
+    first-page left
+    beats 4
+    tempo 120
+    movement Prelude
+    measure 55 play 4
+    measure 55 play 4
+    movement Air
+    new-page  # may be cut
+    number 0
+    pause 5
+    measure 20 play 4
+    measure 60 play 4
+    movement Gigue
+    pause 5
+    measure 45 play 4
+    measure 50 play 4
+    measure 40 play 4
+    """
+  plan = """
+    Page 1 (left), 2 of 6 lines
+      MOVEMENT Prelude
+      measures 1-2  squeezed 9.1%
+
+    Page 2 (right), 5 of 6 lines
+      MOVEMENT Air
+      measures 0-1  natural width
+      MOVEMENT Gigue
+      measures 1-2  stretched 5.3%
+      measure 3     natural width
+
+    2 pages, 0 turns, unevenness 6525
+    """
+
+  with_tool(() => expect_plan(input, plan))
+}
+
+test "new-page changes nothing in the first movement" with scenarios {
+  input = on_tall_pages([
+    "movement I\nnew-page\nmeasure 50 play 4\nmeasure 50 play 4",
+    "movement II\npause 10\nmeasure 60 play 4",
+  ])
+  plan = """
+    Page 1 (right), 4 of 5 lines
+      MOVEMENT I
+      measures 1-2  natural width
+      MOVEMENT II
+      measure 1     natural width
+
+    1 page, 0 turns, unevenness 0
+    """
+
+  with_tool(() => expect_plan(input, plan))
+}
+
+test "new pages begin on either side, even if titles take no room" with scenarios {
+  input = """
+    page 100 x 60
+    line-height 20
+    stretch 10%
+    squeeze 10%
+    turn 3
+    title-lines 0
+    beats 4
+    tempo 120
+    movement I
+    measure 100 play 4
+    movement II
+    pause 4
+    new-page
+    multirest 30 measures 12
+    measure 65 play 4
+    movement III
+    new-page
+    pause 6
+    measure 40 play 4
+    """
+  plan = """
+    Page 1 (right), 1 of 3 lines
+      MOVEMENT I
+      measure 1  natural width
+      TURN after measure 1, in a rest of 28 s
+
+    Page 2 (left), 1 of 3 lines
+      MOVEMENT II
+      measures 1-13  natural width
+
+    Page 3 (right), 1 of 3 lines
+      MOVEMENT III
+      measure 1  natural width
+
+    3 pages, 1 turn, unevenness 3200
+    """
+
+  with_tool(() => expect_plan(input, plan))
+}
+
+test "the music before a new page is spread evenly over its pages" with scenarios {
+  input = on_tall_pages([
+    "first-page left",
+    "movement I" + "\nmeasure 100 play 4".repeat(5),
+    "movement II\npause 8\nnew-page\nmeasure 70 play 4",
+  ])
+  plan = """
+    Page 1 (left), 3 of 5 lines
+      MOVEMENT I
+      measure 1  natural width
+      measure 2  natural width
+
+    Page 2 (right), 3 of 5 lines
+      measure 3  natural width
+      measure 4  natural width
+      measure 5  natural width
+      TURN after measure 5, in a rest of 8 s
+
+    Page 3 (left), 2 of 5 lines
+      MOVEMENT II
+      measure 1  natural width
+
+    3 pages, 1 turn, unevenness 3200
+    """
+
+  with_tool(() => expect_plan(input, plan))
+}
+
+test "new-page makes no time for a turn" with scenarios {
+  input = "{allegro}\n{andante}".replace("Andante", "Andante\nnew-page")
+  reason = """
+    there's nowhere to turn in measures 1-3, 1 (lines 9-14 of the file)
+      Movement: I. Allegro
+      Movement: II. Andante
+      No turn can be reached from the start, and the pages are full after measure 3.
+      A turn needs 3 s, and there's no rest where a right-hand page can end.
+    """
+
+  with_tool(() => expect_no_layout(input, reason))
+}
+
 test "a new-page that's misplaced or repeated ends with 2" with scenarios {
   (heading, message) = each(
     (

@@ -156,7 +156,8 @@ fn Survey.add_line(edit self, part: Part, place: Place, run: Run) {
   Place { side, row, .. } = place
   if side == :right { @ends_right_page[run.end] = true }
   below = row + part.rows_at(place.barline)
-  if below + part.rows_at(run.end) <= part.lines_per_page() { @rows[run.end].include(side, below) }
+  empty_rows = part.lines_per_page() - below
+  if part.can_share_page(run.end, empty_rows) { @rows[run.end].include(side, below) }
   if part.can_end_page(side, run.end) { @rows[run.end].include(opposite(side), 0) }
 }
 

@@ -2,6 +2,7 @@ import random
 import ./layout
 import ./samples {
   After, SmallPart, all_candidates, counted_rest, draw_part, judge, sample_part, with_movements,
+  with_new_page,
 }
 
 test "a measure that's too wide for any line" {
@@ -42,6 +43,13 @@ test "a passage that would fit but for a title" {
   part = with_movements(sample_part(List.filled(3, (100, 0)), lines_per_page: 4), [0, 2])
   expect find(part) == :no_turn(NoTurn { last_turn: 0, reach: 2, longest_rest: 2, stranded: none })
   expect find(Part { ..part, title_lines: 0 }) is none
+}
+
+test "a passage that would fit but for a new page, whatever rests come after it" {
+  part = with_movements(sample_part([(100, 2), (100, 9), (100, 0)], lines_per_page: 9), [0, 1])
+  expect find(part) is none
+  expect find(with_new_page(part, 1))
+    == :no_turn(NoTurn { last_turn: 0, reach: 1, longest_rest: 1, stranded: none })
 }
 
 // Returns the last good turn of a candidate, and the first bad one.

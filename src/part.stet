@@ -62,6 +62,11 @@ pub fn Part.rows_at(self, barline: Size) -> Size {
   if @measures[barline].title is none { 1 } else { 1 + @title_lines }
 }
 
+// A line that begins at the barline may go below others, on a page with so many rows left.
+pub fn Part.can_share_page(self, barline: Size, empty_rows: Int) -> Bool {
+  empty_rows >= @rows_at(barline) and not @measures[barline].needs_new_page
+}
+
 // The least natural width that can be stretched to fill a line.
 pub fn Part.narrowest_line(self) -> Int {
   claim every width: Int { can_stretch(self, width) == (width >= result) }

@@ -272,7 +272,10 @@ test "a slip on any line of a drawn file is reported at that line" (seed: u64) {
     for slip in draw_slips(edit rng, words) {
       var lines = copy file.lines
       lines[index] = slip.join(" ")
-      expect complaint(lines.join("\n")).starts_with("{index + 1}: ")
+
+      // Without its only word, an optional line is just a blank one.
+      verdict = if words == ["new-page"] and slip.is_empty() { "accepted" } else { "{index + 1}: " }
+      expect complaint(lines.join("\n")).starts_with(verdict)
     }
   }
 }

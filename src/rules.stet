@@ -24,6 +24,10 @@ pub spec fn begins_movement(part: Part, barline: Int) -> Bool {
   part.measures.get(barline) is some(measure) and measure.title is not none
 }
 
+pub spec fn must_begin_page(part: Part, barline: Int) -> Bool {
+  part.measures.get(barline) is some(measure) and measure.needs_new_page
+}
+
 // A part without movements ends as a movement does.
 pub spec fn ends_movement(part: Part, barline: Int) -> Bool {
   barline == part.measures.size or begins_movement(part, barline)
@@ -75,11 +79,12 @@ pub spec fn rows_used(part: Part, place: Place) -> Int {
 }
 
 // The next line goes on from where this one ends, either just below it or at the top of the next
-// page.
+// page. A movement that's marked "new-page" never goes below.
 pub spec fn may_follow(part: Part, place: Place, run: Run, next: Place) -> Bool {
   is_below = next.side == place.side
     and next.row == rows_used(part, place)
     and rows_used(part, next) * part.line_height <= part.page_height
+    and not must_begin_page(part, next.barline)
   is_on_next_page = next.side != place.side
     and next.row == 0
     and (place.side == :left or has_time_to_turn(part, run.end))

@@ -53,9 +53,9 @@ fn Copyist.pause(edit self) -> Text {
 }
 
 // Writes what may come between two measures, or must come before the first.
-fn Copyist.write_changes(edit self, is_first: Bool, title: Text?) {
+fn Copyist.write_changes(edit self, is_first: Bool, next: Measure) {
   var changes = List<Text>()
-  if title is some(words) {
+  if next.title is some(words) {
     @next_number = 1
     changes.push("movement {words}".replace(" ", pick(edit @rng, [" ", " \t "])))
   }
@@ -69,9 +69,13 @@ fn Copyist.write_changes(edit self, is_first: Bool, title: Text?) {
   }
 
   @rng.shuffle(edit changes)
-  if not is_first and changes.find_where(line => line.starts_with("movement")) is some(heading) {
-    if @rng.chance(0.6) {
+  if changes.find_where(line => line.starts_with("movement")) is some(heading) {
+    if not is_first and @rng.chance(0.6) {
       changes.insert(@rng.between(heading + 1, changes.size), @pause())
+    }
+
+    if next.needs_new_page {
+      changes.insert(@rng.between(heading + 1, changes.size), "new-page")
     }
   }
 
@@ -135,7 +139,7 @@ pub fn draw_file(edit rng: Rng) -> SampleFile {
   var copyist = Copyist { rng: random.new(rng.next()) }, written = List<(Label, Int)>()
   for index, measure in shape.measures {
     if rng.chance(0.5) and settings.pop() is some(setting) { copyist.lines.push(setting) }
-    copyist.write_changes(is_first: index == 0, title: measure.title)
+    copyist.write_changes(is_first: index == 0, next: measure)
 
     // Any pause among those changes comes before the last measure's closing barline.
     if index > 0 { written[index - 1].1 = copyist.ticks.size }
@@ -148,6 +152,7 @@ pub fn draw_file(edit rng: Rng) -> SampleFile {
     rest: silence_around(copyist.ticks, written[index].1),
     label: written[index].0,
     title: shape.measures[index].title,
+    needs_new_page: shape.measures[index].needs_new_page,
   })
 
   // The player needs exactly as long as one of the rests, or as its part before the barline, or a

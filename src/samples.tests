@@ -30,6 +30,12 @@ pub fn with_movements(take part: Part, starts: [Int]) -> Part {
   part
 }
 
+// Puts the movement that begins at the barline on a new page.
+pub fn with_new_page(take part: Part, start: Int) -> Part {
+  part.measures[start].needs_new_page = true
+  part
+}
+
 // Generated parts are small enough to try every layout of, and often land exactly on a limit.
 pub table Width | millimeters: Int {
   narrow        | 25
@@ -84,6 +90,7 @@ pub fn draw_part(edit rng: Rng) -> Part {
       rest: Rest { before, whole },
       label: Label { first: number, last: number, file_line: number + 10 },
       title: if has_title { "Scène {number % 4}" } else { none },
+      needs_new_page: has_title and rng.chance(0.3),
     })
   }
 
@@ -136,6 +143,7 @@ pub fn judge(part: Part, candidate: [After]) -> i128? {
   var total: i128 = 0, width = 0, lines = 0, page = if part.first_side == :right { 1 } else { 2 }
   for index, after in candidate {
     is_last = index == part.measures.size - 1
+    if part.measures[index].needs_new_page and (lines > 0 or width > 0) { return none }
     width += part.measures[index].width
     if part.measures[index].title is not none { lines += part.title_lines }
     is_ending = is_last_of_movement(part, index)
