@@ -1,5 +1,6 @@
 #!/bin/sh
-# Plans a part with thousands of movements, and then one with the tallest titles that there can be.
+# Plans a part with thousands of movements, without new pages and with them, and then one with the
+# tallest titles that there can be.
 set -eu
 
 # Movement n has 1 + n % 40 measures and no rests. Only the even ones come after a pause.
@@ -39,6 +40,16 @@ check_plan() {
 write_part 'page 180 x 260\nline-height 21\ntitle-lines 2' 5000 > part
 "$PROGRAM" part > plan
 check_plan 5000 2
+
+# Every third movement is marked, so half of those have no pause to turn in.
+awk '{ print } $1 == "movement" && $3 % 3 == 0 { print "new-page" }' part > marked
+"$PROGRAM" marked > plan
+check_plan 5000 2
+awk '
+  $1 == "MOVEMENT" && $3 % 3 == 0 && above != "Page" { bad = 1 }
+  { above = $1 }
+  END { exit bad }
+' plan
 
 write_part 'page 180 x 999999\nline-height 0.001\ntitle-lines 999999' 20 > tall
 "$PROGRAM" tall > plan
