@@ -99,6 +99,7 @@ fn choice_at(part: Part, choices: [Choices], place: Place) -> Choice? {
 
 fn choose_everywhere(part: Part) -> List<Choices> {
   claim is_settled_from(part, result, 0) and is_filled_from(part, result, 0)
+  claim never panics except [going_on]
 
   lowest = lowest_rows(part)
   var choices = List.filled(part.measures.size, Choices {})
@@ -116,6 +117,7 @@ fn choose_everywhere(part: Part) -> List<Choices> {
     for slot in 0..slots {
       invariant here.left.size == slot and here.right.size == slot
 
+      proof slot_is_above(part.title_lines, barline, slot, last_row)
       row = row_in(part.title_lines, barline, slot)
       here.left.push(choose(part, choices, Place { barline, side: :left, row }, runs))
       here.right.push(choose(part, choices, Place { barline, side: :right, row }, runs))
@@ -163,6 +165,7 @@ fn choose(part: Part, choices: [Choices], place: Place, runs: [Run]) -> Choice? 
   }
 
   claim is_settled(part, choices, place, result)
+  claim never panics except [going_on]
 
   var best: Choice? = none
   row_below = place.row + part.rows_at(place.barline)

@@ -8,8 +8,8 @@ import ./obstacle_rules {
 }
 import ./part { Part, Run, Side, opposite }
 import ./rules {
-  can_squeeze, has_layout, has_time_to_turn, is_legal, is_line, leads_to, may_follow, natural_width,
-  rows_taken, rows_used,
+  can_squeeze, has_layout, has_time_to_turn, is_legal, is_line, leads_to, may_follow,
+  must_begin_page, natural_width, rows_taken, rows_used,
 }
 
 pub type Obstacle =

@@ -57,7 +57,9 @@ pub fn Part.lines_per_page(self) -> Size { @page_height / @line_height }
 
 // How many of a page's lines are taken by a line that begins at the barline, with any title.
 pub fn Part.rows_at(self, barline: Size) -> Size {
+  require barline < @measures.size
   claim result == rows_taken(self, barline)
+  claim never panics
 
   if @measures[barline].title is none { 1 } else { 1 + @title_lines }
 }

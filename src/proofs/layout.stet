@@ -42,6 +42,12 @@ proof fn slots_cover_places(part: Part, barline: Int, last_row: Int) {
   }
 }
 
+// A slot that's no later than a row's stands for that row or a higher one.
+proof fn slot_is_above(title_lines: Int, barline: Int, slot: Int, row: Int) {
+  require 0 <= row, 0 <= slot <= exact_slot(title_lines, barline, row)
+  claim 0 <= exact_row(title_lines, barline, slot) <= row
+}
+
 spec fn lookup(part: Part, choices: [Choices], place: Place) -> Choice? {
   try entry(part, try choices.get(place.barline), place)
 }

@@ -114,8 +114,8 @@ spec fn has_row(survey: Survey, barline: Int, side: Side, row: Int) -> Bool {
 spec fn has_line(part: Part, survey: Survey, place: Place, end: Int) -> Bool {
   end < part.measures.size
     and (if place.side == :right { survey.ends_right_page.get(end) == true })
-    and (if (rows_used(part, place) + rows_taken(part, end)) * part.line_height
-        <= part.page_height {
+    and (if (rows_used(part, place) + rows_taken(part, end)) * part.line_height <= part.page_height
+        and not must_begin_page(part, end) {
           has_row(survey, end, place.side, rows_used(part, place))
         })
     and (if place.side == :left { has_row(survey, end, :right, 0) })
