@@ -3,7 +3,8 @@ import cli
 import io
 import ./layout
 import ./notation {
-  keeps_movements_apart, score_in, turns_only_after_silence, turns_only_in_silence,
+  begins_new_pages, keeps_movements_apart, layout_has_new_pages, layout_rests_before_turns,
+  score_in, turns_only_after_silence, turns_only_in_silence,
 }
 import ./obstacle
 import ./obstacle_rules { is_in_the_way }
@@ -69,6 +70,13 @@ fn main() -> u8 {
     }
   }
 
+  // Each movement that the text marks "new-page" is the first thing on its page.
+  claim before report.describe_layout(part, found) {
+    any reader.read_part(text) returned written {
+      written == part and begins_new_pages(score_in(text), found.lines)
+    }
+  }
+
   claim before report.describe_obstacle(part, cause) {
     any reader.read_part(_) returned written {
       written == part and not has_layout(part) and is_in_the_way(part, cause)
@@ -88,6 +96,8 @@ fn main() -> u8 {
   found = layout.most_even(part)
     else return refuse(report.describe_obstacle(part, obstacle.explain(part)))
 
+  proof layout_rests_before_turns(score_in(input), part, found.lines)
+  proof layout_has_new_pages(score_in(input), part, found.lines)
   io.with_stdout(add => add(report.describe_layout(part, found))) catch e {
     return give_up(:output_lost, "the output is incomplete: {e}")
   }

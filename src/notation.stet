@@ -3,7 +3,9 @@
 import ./layout { Line }
 import ./part { CountRest, Part, Side }
 import ./ratio { Ratio }
-import ./rules { has_rested_before, has_time_to_turn }
+import ./rules {
+  has_rested_before, has_time_to_turn, is_legal, nothing_precedes_new_page, opens_page,
+}
 import ./silence { Sound, silence_at, silence_before }
 
 type Number = Decimal(3)
@@ -201,6 +203,13 @@ pub spec fn keeps_movements_apart(score: Score, lines: [Line]) -> Bool {
   }
 }
 
+// Each movement that's marked "new-page" is the first thing on its page.
+pub spec fn begins_new_pages(score: Score, lines: [Line]) -> Bool {
+  every index, is_marked in score.new_pages {
+    if is_marked { opens_page(lines, index) }
+  }
+}
+
 // Wherever a new page follows a right-hand one, the player is silent for as long as they need.
 pub spec fn turns_only_in_silence(score: Score, lines: [Line]) -> Bool {
   every i in 1..lines.size {
@@ -234,4 +243,22 @@ pub proof fn rounding_decides_no_remark(score: Score, part: Part, barline: Int) 
   require score.describes(part), 1 <= barline <= part.measures.size
   claim has_rested_before(part, barline)
     == silence_before(score.measures, barline).is_at_least(score.turn_time)
+}
+
+// A legal layout has all the new pages that the file asks for.
+pub proof fn layout_has_new_pages(score: Score, part: Part, lines: [Line]) {
+  require score.describes(part), is_legal(part, lines)
+  claim begins_new_pages(score, lines)
+
+  prove every index, is_marked in score.new_pages {
+    if is_marked { opens_page(lines, index) }
+  } by {
+    nothing_precedes_new_page(part, lines, index)
+  }
+}
+
+// If the file says "count-rest before", a legal layout turns only after enough silence.
+pub proof fn layout_rests_before_turns(score: Score, part: Part, lines: [Line]) {
+  require score.describes(part), is_legal(part, lines)
+  claim score.count_rest == :both or turns_only_after_silence(score, lines)
 }

@@ -214,3 +214,23 @@ pub proof fn has_room_for_every_title(part: Part, lines: [Line], first: Int, las
         <= rows_used(part, lines[i].place)
   }
 }
+
+// The measure begins a line at the very top of a page, and any line before is on another page.
+pub spec fn opens_page(lines: [Line], measure: Int) -> Bool {
+  any i in 0..lines.size {
+    lines[i].place.barline == measure
+      and lines[i].place.row == 0
+      and (i == 0 or lines[i - 1].place.side != lines[i].place.side)
+  }
+}
+
+// Whoever copies the pages of a movement that's marked "new-page" gets none of the earlier music.
+pub proof fn nothing_precedes_new_page(part: Part, lines: [Line], measure: Int) {
+  require is_legal(part, lines), 0 <= measure < part.measures.size
+  require part.measures[measure].needs_new_page
+  claim opens_page(lines, measure)
+
+  prove every i in 0..lines.size {
+    if measure < lines[i].run.end { opens_page(lines, measure) }
+  }
+}
