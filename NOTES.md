@@ -1,7 +1,9 @@
 # Notes
 
 ## Open questions
-None.
+- Should a refusal say when `new-page` is its cause? The ticket gives refusals no new words. So one
+  names the passage and its movements, but says that "the pages are full" at the end of the earlier
+  movement, even if there's room below it.
 
 ## Rules that must always hold
 1. I'm never asked to turn a page unless I'm silent there for as long as I need, at the tempos in

@@ -63,6 +63,7 @@ The music is given in order:
 | `number 0` | The next measure's number, as for a pickup. The first of the part or of a movement is otherwise 1 |
 | `movement II. Andante` | A movement with this title begins at the next measure |
 | `pause 10` | The seconds between this movement and the one before |
+| `new-page` | This movement begins at the top of a page, left or right, with its title first |
 
 ### Movements
 
@@ -115,6 +116,17 @@ A title may be any UTF-8 text without control characters. A `#` still begins a c
 first measure, but never in the first movement. Every movement needs a measure, and a page has to
 hold a title and one line.
 
+A movement that's also played by itself can begin on a new page, so that its pages can be copied:
+
+    movement II. Andante
+    pause 10
+    new-page
+    measure 35 play 4
+
+`new-page` is optional, and goes once between a `movement` line and its first measure, before or
+after any `pause` or `number`. Only a comment may follow it. In the first movement it changes
+nothing. Later movements may still share the marked one's pages.
+
 ## How it chooses
 
 - **Turns.** Only a right-hand page ends with a turn. The rest there is the whole unbroken silence
@@ -133,6 +145,10 @@ hold a title and one line.
 - **Pages.** A page may be short, down to one line, but is never blank. If the first turn is the
   trouble, try `first-page left`. A movement may begin partway down a page, but its title and first
   line share a page. A title's lines count as lines of that page, for unevenness too.
+- **New pages.** The page before a `new-page` may be short, and adds unevenness like any other, so
+  the earlier music may be spread differently. If it's a right-hand page, the player still needs time
+  to turn it. Where that leaves no layout, the refusal says that "the pages are full" at the end of
+  the earlier movement, even if there's room below it. A long enough `pause` allows the turn.
 - **Unevenness** is a sum of squares, in mm². Each line adds the square of the width that it gains
   or loses, and each page but the last adds the square of the height of the lines that it lacks. So
   several small adjustments beat one large one.
@@ -142,19 +158,20 @@ hold a title and one line.
 **Reading and timing.** For any file that's accepted, it's proved that:
 
 - The planner gets the settings and the measures' widths that the text gives, and each movement's
-  title with its first measure.
+  title and any `new-page` with its first measure.
 - The planner gets the whole unbroken silence that the text describes at each barline, and the part
   of it that comes before the barline. Each has every beat at the tempo in force and any pause at
   its given length, and is worked out exactly and then rounded down to a millisecond. That rounding
   never decides whether a turn is allowed, or whether it gets a remark.
 
-**The layout.** With either choice of `count-rest`, and with or without movements, it's proved of the
-layout that's passed on to be printed that:
+**The layout.** With either choice of `count-rest`, and with or without movements or `new-page`,
+it's proved of the layout that's passed on to be printed that:
 
 - Every measure is on exactly one line, in order. No line passes the limits on stretching and
   squeezing, and no page holds more lines than fit.
 - No line holds measures of two movements. Each page is tall enough for its lines together with the
   titles of all the movements that begin on it.
+- Each movement that the text marks `new-page` is the first thing on its page.
 - Every turn is in a silence that the text makes at least as long as the player needs. Each turn is
   judged alone, so two turns may share a silence that's shorter than both together.
 - With `count-rest before`, the player has already been silent for that long at the end of each page
@@ -192,8 +209,9 @@ that it divides both numbers. The program would stop there, and not time a rest 
 
 - That a good file is accepted, and that a mistake is refused with its line. That includes beats that
   don't add up, and a stray line break, either of which could make a rest look longer than it is.
-  It also includes a `pause` that's misplaced or repeated, a bad title, and a `movement` that has no
-  measures or comes too late. The tests draw files, and then make slips on every line of them.
+  It also includes a `pause` or a `new-page` that's misplaced or repeated, a bad title, and a
+  `movement` that has no measures or comes too late. The tests draw files, and then make slips on
+  every line of them.
 - The numbers of the measures, and their lines in the file.
 - The other words and figures that are printed, including the titles in plans and refusals, and the
   exit codes. For drawn files, the whole plan is compared with a model that listens tick by tick and
