@@ -102,7 +102,6 @@ fn find_no_line(part: Part) -> NoLine {
     }
   }
 
-  proof stays_stuck(part, start)
   prove not lines_can_reach(part, part.measures.size) by {
     // Lines that reached the end would have finished.
     if lines_can_reach(part, part.measures.size) { stays_stuck(part, part.measures.size) }
