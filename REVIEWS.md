@@ -8,6 +8,8 @@ What I tried, on the built program:
 - 20,000 drawn files against a separate model with exact fractions, written from README.md and
   NOTES.md. They mix movements, `new-page`, pauses, titles' heights, `number`, tempo changes, both
   kinds of `count-rest` and many ties. All 11,711 plans and 8,289 refusals matched word for word.
+- 5,000 more against a second model. The pages, lines, turns and unevenness of all 2,144 plans
+  matched, and it found no layout for the 2,856 that were refused.
 - One or two `new-page` lines at every place in examples/oboe.part, both examples cut short at every
   byte, and 8,000 damaged copies of them. Each misplaced `new-page` was reported at its line, and
   nothing crashed.
@@ -20,6 +22,9 @@ What I tried, on the built program:
 README.md or NOTES.md names each of these, so none is a bug, but each could hurt a user. The inputs
 begin with `line-height 20`, `stretch 10%`, `squeeze 10%`, `turn 3`, `beats 4` and `tempo 120`, and
 `;` stands for a line break.
+
+Only 1 and 6 are undecided. The owner settled 2, 4 and 5 in the ticket on turns (d3e6806), and 3
+follows from the ticket on movements (0a3329c). Those are listed to show what they can cost.
 
 1. **A refusal hides that `new-page` is its cause** (the open question in NOTES.md). `page 100 x 200;
    movement A; measure 100 play 4; movement B; new-page; measure 100 play 4` is refused because "the
