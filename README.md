@@ -155,6 +155,9 @@ nothing. Later movements may still share the marked one's pages.
 
 ## What's proved, and what's tested
 
+The proofs cover what the file says, and the layout or passage that's chosen. That the printed plan
+or refusal shows that choice correctly is only tested, except as "The remarks" says below.
+
 **Reading and timing.** For any file that's accepted, it's proved that:
 
 - The planner gets the settings and the measures' widths that the text gives, and each movement's
@@ -165,10 +168,10 @@ nothing. Later movements may still share the marked one's pages.
   never decides whether a turn is allowed, or whether it gets a remark.
 
 **The layout.** With either choice of `count-rest`, and with or without movements or `new-page`,
-it's proved of the layout that's passed on to be printed that:
+it's proved of the chosen layout that:
 
 - Every measure is on exactly one line, in order. No line passes the limits on stretching and
-  squeezing, and no page holds more lines than fit.
+  squeezing, and no page is blank or holds more lines than fit.
 - No line holds measures of two movements. Each page is tall enough for its lines together with the
   titles of all the movements that begin on it.
 - Each movement that the text marks `new-page` is the first thing on its page.
@@ -177,23 +180,25 @@ it's proved of the layout that's passed on to be printed that:
 - With `count-rest before`, the player has already been silent for that long at the end of each page
   that's turned.
 - Its unevenness is as defined above, and no layout that keeps those rules has less.
-- Against any other that's as even, it has the longer line where they first differ, or else stays on
-  its page there.
+- If another layout is just as even, then where the two first differ, the chosen one has the longer
+  line, or else stays on its page.
 
-**The remarks.** It's proved that the plan has a TURN line for every turn, and that the line ends
-with a remark just when the rest before that turn is shorter than the player needs. That no other
-text looks like a remark, and the figure in it, are only tested.
+**The remarks.** Every turn has a TURN line, with a remark just when the rest before the turn is
+shorter than the player needs. It's proved that the right turns get a remark, and that each turn's
+line appears somewhere in the plan. That it's printed just once, under the right page and with the
+right measure and seconds, is only tested.
 
-**No layout.** In all those cases, it's proved that the search finds none only when there is none,
-and that a passage in the way is then always found. It's the first of these that applies:
+**No layout.** It's proved that a part is found to have no layout only when none keeps the rules
+above, and that a passage in the way is then always found. It's the first of these that applies:
 
 - The first measure that's too wide for any line.
-- The measures just after the furthest barline that lines can reach, which are in one movement, are
-  too much for a line, and are too little without the last of them.
-- The measures from the latest turn that can be reached, or the start, to just past the furthest end
-  of a right-hand page. The longest rest that's named is the longest where such a page can end, and
-  the rest that's named as long enough is the passage's last. Page ends that leave music that makes
-  no lines don't count.
+- Measures that make no line. They begin at the furthest barline that lines can reach, and are in
+  one movement. Together they're too wide for a line, and without the last they're too narrow.
+- A passage with nowhere to turn. It runs from the latest turn that can be reached, or the start, to
+  just past the furthest barline where a right-hand page can end. (A page can end only where the
+  remaining music can still be broken into lines.) The refusal's "longest rest" is the passage's
+  longest at such a barline. If other barlines inside the passage have enough rest for a turn, the
+  last of them is the one that it calls "long enough".
 
 The search and finding the passage are proved to end. Neither they nor the wording of the answer
 can crash, unless memory runs out or billions of lines overflow the sum of unevenness.
@@ -210,12 +215,12 @@ that it divides both numbers. The program would stop there, and not time a rest 
 - That a good file is accepted, and that a mistake is refused with its line. That includes beats that
   don't add up, and a stray line break, either of which could make a rest look longer than it is.
   It also includes a `pause` or a `new-page` that's misplaced or repeated, a bad title, and a
-  `movement` that has no measures or comes too late. The tests draw files, and then make slips on
-  every line of them.
+  `movement` that has no measures or comes too late. The tests make random files, and then put
+  slips on every line of them.
 - The numbers of the measures, and their lines in the file.
-- The other words and figures that are printed, including the titles in plans and refusals, and the
-  exit codes. For drawn files, the whole plan is compared with a model that listens tick by tick and
-  tries every layout, and the whole refusal is compared with the passage that was found.
+- The printed pages, lines, titles and figures, and the exit codes. For random files, the whole plan
+  is compared with a model that times the rests separately and tries every layout, and the whole
+  refusal is compared with the passage that was found.
 - Getting the text from the file, and that reading and timing it don't crash.
 
 Time and memory grow with the number of measures times the lines on a page. With 12 lines to a page,
