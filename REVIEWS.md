@@ -44,3 +44,44 @@ follows from the ticket on movements (0a3329c). Those are listed to show what th
    safe without counting the turn back. Only README.md warns of it.
 6. **An endless page takes a lot of memory.** With `page 180 x 999999` and `line-height 25`, 8,000
    measures take 3.4 GB, four times what 4,000 take.
+
+## 2027-01-06, a second review of the same code (7b72a08)
+
+**No bug found.**
+
+What I tried on the built program, where the review above didn't look:
+- 3,000 drawn parts of symphony length (180 to 1,111 measures and multirests, 8 to 13 lines to a
+  page) against a model with exact fractions, written after reading the code. All 1,003 plans matched
+  word for word, and it found no layout for the 1,997 that were refused. For the 1,159 with nowhere
+  to turn, it agreed on where the passage begins and where the pages are full.
+- The tickets' promises that older files get exactly the same answer, against builds from before
+  them. Of those parts, all 1,328 without `new-page` matched 6e830fd, and all 772 without movements
+  matched 0a3329c, also with a `title-lines` added.
+- Input that stalls for 75 s halfway, a plan or a long refusal that's left unread for as long,
+  non-blocking pipes, a named pipe, a terminal, odd file names and wrong arguments. Nothing was lost.
+- Invisible characters in titles and numbers, and a byte order mark at the start and partway through.
+- Other kinds of size: a comment of 100 MB, a title of a million words, 400,000 rests in one measure,
+  100,000 `number` lines and 30,000 measures on one line. None took over 1.2 s.
+
+### For the owner to decide
+The numbers go on from the list above, and the inputs begin the same way. README.md names 7, 8
+and 10, and nothing rules out 9.
+
+7. **A refusal can ask for a rest when a long one is there, and a later width is the trouble.**
+   `page 100 x 20; measure 92 play 4; measure 8 play 4; multirest 10 measures 8; measure 80 play 4;
+   measure 100 play 4` has "nowhere to turn in measures 1-2", since "the pages are full after measure
+   1" and "there's no rest where a right-hand page can end". But measures 1-2 fill the page exactly,
+   and 16 s of rest follow. That turn fails only because the next line would be 0.91 mm too narrow,
+   and with 81 for 80 there's a plan. The refusal names neither the rest nor that line. It follows
+   README.md's "A page can end only where the remaining music can still be broken into lines". Two of
+   the 1,159 refusals above hid such a turn. Should a refusal name it?
+8. **A new meter without a new `tempo` can pass a turn that's too short.** Going from 4/4 to 6/8,
+   `page 100 x 20; measure 50 play 4; beats 6; measure 50 rest 6; measure 100 play 6` turns "in a
+   rest of 3 s". If the eighths keep their speed, it's 1.5 s. The file can't say which note is the
+   beat, so only README.md warns of it.
+9. **A `number` that has no effect is dropped without warning.** In `page 100 x 40; number 0;
+   movement A; number 9; measure 100 play 4; number 4`, the measure is number 9. A repeated or
+   misplaced `pause` or `new-page` is a mistake. Should these be too?
+10. **Lifting the limits on spacing makes a huge part slow.** With `stretch 999999%` and
+    `squeeze 99.999%` in place of 10%, and 11 lines to a page, 2,000 measures take 1.2 s, and 10,000
+    take 49 s.
