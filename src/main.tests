@@ -731,11 +731,63 @@ test "new-page makes no time for a turn" with scenarios {
     there's nowhere to turn in measures 1-3, 1 (lines 9-14 of the file)
       Movement: I. Allegro
       Movement: II. Andante
-      No turn can be reached from the start, and the pages are full after measure 3.
+      No turn can be reached from the start, and "new-page" ends the page after measure 3.
       A turn needs 3 s, and there's no rest where a right-hand page can end.
+      Without "new-page", there would be a layout.
     """
 
   with_tool(() => expect_no_layout(input, reason))
+}
+
+// The settings of `allegro` on a page of any height, so the music begins on line 8.
+fn on_pages_of(height: Int, lines: [Str]) -> Text {
+  on_tall_pages(lines).replace("x 100", "x {height}")
+}
+
+const marked_second = "movement A\nmeasure 100 play 4\nmovement B\nnew-page\nmeasure 100 play 4"
+
+test "a refusal says that new-page ends the page, whether or not there's room left" with scenarios {
+  (height, more, cure) = each(
+    (200, "", "\n  Without \"new-page\", there would be a layout."),
+    (80, "measure 100 play 4", ""),
+    (40, "", ""),
+  )
+
+  reason = """
+    there's nowhere to turn in measures 1, 1 (lines 9-12 of the file)
+      Movement: A
+      Movement: B
+      No turn can be reached from the start, and "new-page" ends the page after measure 1 (line 9 of the file).
+      A turn needs 3 s, and there's no rest where a right-hand page can end.
+    """
+
+  with_tool(() => expect_no_layout(on_pages_of(height, [marked_second, more]), reason + cure))
+}
+
+test "a refusal names new-page as its cause, even if the pages are full later on" with scenarios {
+  (setting, last_line) =
+    each(("", ""), ("count-rest before", "\n  Only the rest before a turn is counted."))
+  input =
+    on_pages_of(80, ["first-page left", marked_second, "measure 100 play 4\n".repeat(4), setting])
+  reason = """
+    there's nowhere to turn in measures 1, 1-4 (lines 10-16 of the file)
+      Movement: A
+      Movement: B
+      No turn can be reached from the start, and the pages are full after measure 3.
+      A turn needs 3 s, and there's no rest where a right-hand page can end.
+      Without "new-page", there would be a layout.
+    """
+
+  with_tool(() => expect_no_layout(input, reason + last_line))
+}
+
+test "a refusal tries the part without all of its new pages, even those past the passage"
+    with scenarios {
+  input = on_pages_of(200, [marked_second, "movement C\nnew-page\nmeasure 100 play 4"])
+  with_tool(() => {
+    expect run_command("-", input: input).stderr
+      .ends_with("\n  Without \"new-page\", there would be a layout.\n")
+  })
 }
 
 test "a new-page that's misplaced or repeated ends with 2" with scenarios {
