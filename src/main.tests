@@ -4,7 +4,9 @@ import tasks
 import server/scenarios { CommandResult, run_command, start_command, write_file }
 import ./part { Measure, Part }
 import ./sample_files { draw_file }
-import ./samples { After, counted_rest, is_last_of_movement, judge, most_even_candidates }
+import ./samples {
+  After, counted_rest, fits_unmarked, is_last_of_movement, judge, most_even_candidates,
+}
 
 const short_part = """
   page 100 x 20
@@ -970,14 +972,21 @@ fn expected_no_turn(part: Part, passage: obstacle.NoTurn) -> List<Text> {
       + expected_barline(part, passage.longest_rest)
   }
 
-  lines: List<Text> = [
+  is_marked = part.measures[passage.reach].needs_new_page
+  stop = if is_marked { `"new-page" ends the page` } else { "the pages are full" }
+  var lines: List<Text> = [
     "there's nowhere to turn in {expected_passage(part, passage.last_turn, passage.reach + 1)}",
-    "{latest}, and the pages are full {expected_barline(part, passage.reach)}.",
+    "{latest}, and {stop} {expected_barline(part, passage.reach)}.",
     "A turn needs {shown(part.turn_time, 3)} s{best}.",
   ]
 
-  stranded = expected_barline(part, passage.stranded else return lines)
-  lines + ["The rest {stranded} is long enough, but no right-hand page can end there."]
+  if passage.stranded is some(barline) {
+    stranded = expected_barline(part, barline)
+    lines.push("The rest {stranded} is long enough, but no right-hand page can end there.")
+  }
+
+  if fits_unmarked(part) { lines.push(`Without "new-page", there would be a layout.`) }
+  lines
 }
 
 // obstacle.tests checks the passage, and this checks the words and figures that describe it.
@@ -1022,7 +1031,7 @@ test "what's printed for a drawn file is what trying every layout of its music g
   )
 }
 
-// This tries no layouts, so it can draw enough files to meet the rarer kinds of refusal.
+// This plans no pages, so it can draw enough files to meet the rarer kinds of refusal.
 test "every line of a refusal has the passage's own measures and figures" (seed: u64) {
   var rng = random.new(seed)
   for _ in 0..50 {
@@ -1030,6 +1039,18 @@ test "every line of a refusal has the passage's own measures and figures" (seed:
     cause = obstacle.find(part) else continue
     expect report.describe_obstacle(part, cause)
       == "no layout exists: {expected_refusal(part).join("\n  ")}"
+  }
+}
+
+test "drawn files have refusals that say each thing about new-page, with and without the other" {
+  var rng = random.new(1)
+  refusals = List.filled_by(5000, _ => draw_file(edit rng).part).filter_map(part => {
+    if obstacle.find(part) is none { none } else { expected_refusal(part).join("\n") }
+  })
+
+  said = refusals.map(text => (text.contains("ends the page"), text.contains("Without")))
+  for both in [(true, true), (true, false), (false, true)] {
+    expect said.count(pair => pair == both) >= 3
   }
 }
 

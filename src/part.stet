@@ -69,6 +69,20 @@ pub fn Part.can_share_page(self, barline: Size, empty_rows: Int) -> Bool {
   empty_rows >= @rows_at(barline) and not @measures[barline].needs_new_page
 }
 
+// The part that the file would give with all its "new-page" lines removed.
+pub fn Part.without_new_pages(self) -> Part {
+  claim result == Part { ..self, measures: result.measures }
+  claim result.measures.size == @measures.size
+  claim every index, measure in @measures {
+    result.measures[index] == Measure { ..measure, needs_new_page: false }
+  }
+
+  claim never panics
+  claim terminates
+
+  Part { ..self, measures: @measures.map(measure => Measure { ..measure, needs_new_page: false }) }
+}
+
 // The least natural width that can be stretched to fill a line.
 pub fn Part.narrowest_line(self) -> Int {
   claim every width: Int { can_stretch(self, width) == (width >= result) }

@@ -3,7 +3,7 @@ import ./layout { Layout, Line }
 import ./obstacle { NoLine, NoTurn, Obstacle }
 import ./obstacle_rules { is_in_the_way }
 import ./part { Label, Part }
-import ./rules { has_rested_before, is_legal, turns_after }
+import ./rules { has_layout, has_rested_before, is_legal, turns_after }
 
 pub fn describe_layout(part: Part, layout: Layout) -> Text {
   proved require is_legal(part, layout.lines)
@@ -103,6 +103,10 @@ fn explain_no_line(part: Part, passage: NoLine) -> List<Text> {
 }
 
 fn explain_no_turn(part: Part, passage: NoTurn) -> List<Text> {
+  proved require is_in_the_way(part, :no_turn(passage))
+  claim result.has("Without \"new-page\", there would be a layout.")
+    == has_layout(part.without_new_pages())
+
   NoTurn { last_turn, reach, longest_rest, stranded } = passage
   overflow = "the pages are full {locate_barline(part, reach)}"
   needed = "A turn needs {seconds(part.turn_time)}"

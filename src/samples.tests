@@ -169,6 +169,13 @@ pub fn judge(part: Part, candidate: [After]) -> i128? {
   total
 }
 
+// Some layout keeps every rule but those of "new-page".
+pub fn fits_unmarked(take part: Part) -> Bool {
+  for edit measure in part.measures { measure.needs_new_page = false }
+  all_candidates(part.measures.size - 1)
+    .any(start => { judge(part, start + [After.new_page]) is not none })
+}
+
 // Returns the most even layouts, with the one that wins a tie first. Where two candidates first
 // differ, `all_candidates` puts the longer line first, and then the one that stays on its page.
 pub fn most_even_candidates(part: Part) -> List<List<After>> {
