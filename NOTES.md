@@ -1,9 +1,7 @@
 # Notes
 
 ## Open questions
-- Should a refusal say when `new-page` is its cause? The ticket gives refusals no new words. So one
-  names the passage and its movements, but says that "the pages are full" at the end of the earlier
-  movement, even if there's room below it.
+None.
 
 ## Rules that must always hold
 1. I'm never asked to turn a page unless I'm silent there for as long as I need, at the tempos in
@@ -22,6 +20,8 @@
 9. No line holds measures of two movements, and every title has its room on the page with its
    movement's first line.
 10. In every plan that I get, each movement that I marked `new-page` is the first thing on its page.
+11. A refusal for having nowhere to turn says that `new-page` ends the page, or that there would be a
+    layout without it, exactly when that's true.
 
 ## Other rules
 - Each turn is judged alone, so two turns may share one silence, even if it's shorter than both

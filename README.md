@@ -147,16 +147,26 @@ nothing. Later movements may still share the marked one's pages.
   line share a page. A title's lines count as lines of that page, for unevenness too.
 - **New pages.** The page before a `new-page` may be short, and adds unevenness like any other, so
   the earlier music may be spread differently. If it's a right-hand page, the player still needs time
-  to turn it. Where that leaves no layout, the refusal says that "the pages are full" at the end of
-  the earlier movement, even if there's room below it. A long enough `pause` allows the turn.
+  to turn it, which a long enough `pause` gives.
 - **Unevenness** is a sum of squares, in mm². Each line adds the square of the width that it gains
   or loses, and each page but the last adds the square of the height of the lines that it lacks. So
   several small adjustments beat one large one.
 
+## When there's nowhere to turn
+
+The refusal names the passage, the barline where "the pages are full", and the longest rest where a
+right-hand page can end. It also points to these causes:
+
+- If that barline begins a movement that's marked `new-page`, it says `"new-page" ends the page` in
+  place of "the pages are full", whether or not the page has room left.
+- If the part would have a layout with all its `new-page` lines removed, wherever they are, it adds
+  `Without "new-page", there would be a layout.`
+
 ## What's proved, and what's tested
 
 The proofs cover what the file says, and the layout or passage that's chosen. That the printed plan
-or refusal shows that choice correctly is only tested, except as "The remarks" says below.
+or refusal shows that choice correctly is only tested, except as "The remarks" and "The causes"
+say below.
 
 **Reading and timing.** For any file that's accepted, it's proved that:
 
@@ -199,6 +209,10 @@ above, and that a passage in the way is then always found. It's the first of the
   remaining music can still be broken into lines.) The refusal's "longest rest" is the passage's
   longest at such a barline. If other barlines inside the passage have enough rest for a turn, the
   last of them is the one that it calls "long enough".
+
+**The causes.** Where there's nowhere to turn, it's proved that the refusal's lines include the one
+that begins "Without" just when the part would have a layout with no movement marked `new-page`. The
+order of the lines, and when it says that `"new-page" ends the page`, are only tested.
 
 The search and finding the passage are proved to end. Neither they nor the wording of the answer
 can crash, unless memory runs out or billions of lines overflow the sum of unevenness.

@@ -1,5 +1,4 @@
 import random
-import ./part { Measure }
 import ./samples {
   After, SmallPart, draw_part, judge, most_even_candidates, sample_part, with_movements,
   with_new_page,
@@ -127,8 +126,7 @@ test "drawn parts have no layout, one best, and both kinds of tie" {
 test "drawn parts have new pages that change the layout, and that leave none" {
   var rng = random.new(1)
   changed = List.filled_by(5000, _ => draw_part(edit rng)).filter_map(part => {
-    unmarked = part.measures.map(measure => Measure { ..measure, needs_new_page: false })
-    if breaks(part) == breaks(Part { ..part, measures: unmarked }) { none } else { breaks(part) }
+    if breaks(part) == breaks(part.without_new_pages()) { none } else { breaks(part) }
   })
 
   expect changed.count(found => found == "none") >= 10

@@ -21,12 +21,13 @@ pub type Obstacle =
 // much for a line, and without the last of them they're too little.
 pub data NoLine { start: Size, end: Size, short_width: Int, long_width: Int }
 
-// The part can be broken into lines, but not into pages. Each field is a barline.
+// The part can be broken into lines, but not into pages. Each Size is a barline.
 pub data NoTurn {
   last_turn: Size,     // the latest turn that can be reached, or 0 if there's none
   reach: Size,         // the furthest that the pages get without another
   longest_rest: Size,  // the best place between those where a right-hand page can end
   stranded: Size?,     // a rest between those that's long enough, but where no such page can end
+  fits_without_new_pages: Bool = false,
 }
 
 // Every caller has to prove that the part has no layout.
@@ -213,6 +214,7 @@ fn find_no_turn(part: Part, ends_right_page: [Bool]) -> NoTurn {
   proved require lines_can_finish(part, 0) and not has_layout(part)
   claim stops_the_pages(part, result)
   claim names_longest_rest(part, result) and names_stranded_rest(part, result)
+  claim result.fits_without_new_pages == has_layout(part.without_new_pages())
   claim never panics
 
   var last_turn = 0, blocked = List<Size>()
@@ -261,5 +263,13 @@ fn find_no_turn(part: Part, ends_right_page: [Bool]) -> NoTurn {
     if part.can_end_page(:right, barline) { stranded = barline }
   }
 
-  NoTurn { last_turn, reach, longest_rest, stranded }
+  fits_without_new_pages = can_lay_out(part.without_new_pages())
+  NoTurn { last_turn, reach, longest_rest, stranded, fits_without_new_pages }
+}
+
+fn can_lay_out(part: Part) -> Bool {
+  claim result == has_layout(part)
+  claim never panics
+
+  where_right_pages_can_end(part, where_lines_can_finish(part)) is none
 }

@@ -1,8 +1,8 @@
 import random
 import ./layout
 import ./samples {
-  After, SmallPart, all_candidates, counted_rest, draw_part, judge, sample_part, with_movements,
-  with_new_page,
+  After, SmallPart, all_candidates, counted_rest, draw_part, fits_unmarked, judge, sample_part,
+  with_movements, with_new_page,
 }
 
 test "a measure that's too wide for any line" {
@@ -48,8 +48,13 @@ test "a passage that would fit but for a title" {
 test "a passage that would fit but for a new page, whatever rests come after it" {
   part = with_movements(sample_part([(100, 2), (100, 9), (100, 0)], lines_per_page: 9), [0, 1])
   expect find(part) is none
-  expect find(with_new_page(part, 1))
-    == :no_turn(NoTurn { last_turn: 0, reach: 1, longest_rest: 1, stranded: none })
+  expect find(with_new_page(part, 1)) == :no_turn(NoTurn {
+    last_turn: 0,
+    reach: 1,
+    longest_rest: 1,
+    stranded: none,
+    fits_without_new_pages: true,
+  })
 }
 
 // Returns the last good turn of a candidate, and the first bad one.
@@ -106,7 +111,13 @@ fn expected_no_turn(part: Part, candidates: [List<After>]) -> NoTurn {
     barline > last_turn and counted_rest(part, barline) >= part.turn_time
   })
 
-  NoTurn { last_turn, reach, longest_rest, stranded: stranded.map(barline => Size(barline)) }
+  NoTurn {
+    last_turn,
+    reach,
+    longest_rest,
+    stranded: stranded.map(barline => Size(barline)),
+    fits_without_new_pages: fits_unmarked(part),
+  }
 }
 
 // Works out every field of the obstacle, by trying all the layouts.

@@ -3,8 +3,8 @@ import ./layout { Line, Place }
 import ./obstacle { NoLine, NoTurn, Obstacle }
 import ./part { Part, Run }
 import ./rules {
-  can_squeeze, can_stretch, counted_rest, has_time_to_turn, is_in_one_movement, is_line, leads_to,
-  natural_width,
+  can_squeeze, can_stretch, counted_rest, has_layout, has_time_to_turn, is_in_one_movement, is_line,
+  leads_to, natural_width,
 }
 
 // The music after the barline can be broken into lines, whatever pages they'd be on.
@@ -118,5 +118,6 @@ pub spec fn is_in_the_way(part: Part, obstacle: Obstacle) -> Bool {
       and stops_the_pages(part, passage)
       and names_longest_rest(part, passage)
       and names_stranded_rest(part, passage)
+      and passage.fits_without_new_pages == has_layout(part.without_new_pages())
   }
 }

@@ -107,8 +107,10 @@ fn explain_no_turn(part: Part, passage: NoTurn) -> List<Text> {
   claim result.has("Without \"new-page\", there would be a layout.")
     == has_layout(part.without_new_pages())
 
-  NoTurn { last_turn, reach, longest_rest, stranded } = passage
-  overflow = "the pages are full {locate_barline(part, reach)}"
+  NoTurn { last_turn, reach, longest_rest, stranded, fits_without_new_pages } = passage
+  is_marked = part.measures[reach].needs_new_page
+  limit = if is_marked { "\"new-page\" ends the page" } else { "the pages are full" }
+  overflow = "{limit} {locate_barline(part, reach)}"
   needed = "A turn needs {seconds(part.turn_time)}"
   longest = part.rest_at(longest_rest)
   var lines = introduce(part, "there's nowhere to turn in", last_turn, reach + 1) + [
@@ -131,12 +133,17 @@ fn explain_no_turn(part: Part, passage: NoTurn) -> List<Text> {
     )
   }
 
+  // No earlier line can be taken for the next one.
+  prove every line in lines { line.size > 0 and line[0] != 'W' }
+  if fits_without_new_pages { lines.push("Without \"new-page\", there would be a layout.") }
   if part.count_rest == :before { lines.push("Only the rest before a turn is counted.") }
   lines
 }
 
 // Says what the trouble is and where, and then names each movement that has a measure there.
 fn introduce(part: Part, trouble: Str, start: Size, end: Size) -> List<Text> {
+  claim every line in result { line.starts_with(trouble) or line.starts_with("Movement: ") }
+
   var lines: List<Text> = ["{trouble} {locate(part, start, end)}"]
 
   // The passage's first movement may have begun before it.
