@@ -279,6 +279,51 @@ test "a rest in the middle of a line is no place to turn" with scenarios {
   with_tool(() => expect_no_layout(short_part + "\nmeasure 100 play 4", reason))
 }
 
+// After measures 2 and 10 there's time to turn, but what follows either is too narrow for a line,
+// and then too wide.
+const dead_ends = """
+  measure 92 play 4
+  measure 8 play 4
+  multirest 10 measures 8
+  measure 80 play 4
+  measure 100 play 4
+  """
+
+test "a refusal names the latest turn that leaves no lines" with scenarios {
+  reason = """
+    there's nowhere to turn in measures 1-2 (lines 8-9 of the file)
+      No turn can be reached from the start, and the pages are full after measure 1.
+      A turn needs 3 s, and there's no rest where a right-hand page can end.
+      There's time to turn after measure 10, but the music after it can't be broken into lines.
+    """
+
+  with_tool(() => {
+    expect_no_layout(on_pages_of(20, [dead_ends]), reason)
+    expect run_command("-", input: on_pages_of(20, [dead_ends.replace("80", "81")])).exit_code == 0
+  })
+}
+
+test "a turn that leaves no lines is named before new-page and count-rest are" with scenarios {
+  input = on_pages_of(80, [
+    "title-lines 0\ncount-rest before\nmovement A\nmeasure 92 play 4\nmultirest 12 measures 2",
+    "measure 85 play 4\nmeasure 100 play 4\nmovement B\nnew-page\nnumber 3\nmeasure 100 play 4",
+  ])
+
+  reason = """
+    there's nowhere to turn in measures 1-5, 3 (lines 11-18 of the file)
+      Movement: A
+      Movement: B
+      No turn can be reached from the start, and "new-page" ends the page after measure 5.
+      A turn needs 3 s, and there's no rest where a right-hand page can end.
+      The rest after measure 3 (line 12 of the file) is long enough, but no right-hand page can end there.
+      There's time to turn after measure 3 (line 12 of the file), but the music after it can't be broken into lines.
+      Without "new-page", there would be a layout.
+      Only the rest before a turn is counted.
+    """
+
+  with_tool(() => expect_no_layout(input, reason))
+}
+
 test "a refusal says so if only the rest before a turn is counted" with scenarios {
   input = on_small_pages([
     "turn 3",
