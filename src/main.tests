@@ -5,7 +5,8 @@ import server/scenarios { CommandResult, run_command, start_command, write_file 
 import ./part { Measure, Part }
 import ./sample_files { draw_file }
 import ./samples {
-  After, counted_rest, fits_unmarked, is_last_of_movement, judge, most_even_candidates,
+  After, counted_rest, dead_end_turns, draw_brittle_part, fits_unmarked, is_last_of_movement, judge,
+  most_even_candidates,
 }
 
 const short_part = """
@@ -1030,6 +1031,11 @@ fn expected_no_turn(part: Part, passage: obstacle.NoTurn) -> List<Text> {
     lines.push("The rest {stranded} is long enough, but no right-hand page can end there.")
   }
 
+  if dead_end_turns(part, passage.last_turn).last() is some(barline) {
+    turn = expected_barline(part, barline)
+    lines.push("There's time to turn {turn}, but the music after it can't be broken into lines.")
+  }
+
   if fits_unmarked(part) { lines.push(`Without "new-page", there would be a layout.`) }
   lines
 }
@@ -1076,15 +1082,42 @@ test "what's printed for a drawn file is what trying every layout of its music g
   )
 }
 
+fn expect_the_models_refusal(part: Part) {
+  cause = obstacle.find(part) else return
+  expect report.describe_obstacle(part, cause)
+    == "no layout exists: {expected_refusal(part).join("\n  ")}"
+}
+
 // This plans no pages, so it can draw enough files to meet the rarer kinds of refusal.
 test "every line of a refusal has the passage's own measures and figures" (seed: u64) {
   var rng = random.new(seed)
-  for _ in 0..50 {
-    part = draw_file(edit rng).part
-    cause = obstacle.find(part) else continue
-    expect report.describe_obstacle(part, cause)
-      == "no layout exists: {expected_refusal(part).join("\n  ")}"
+  for _ in 0..50 { expect_the_models_refusal(draw_file(edit rng).part) }
+}
+
+test "a refusal names a turn that leaves no lines just when there's one" (seed: u64) {
+  var rng = random.new(seed)
+  for _ in 0..3 { expect_the_models_refusal(draw_brittle_part(edit rng)) }
+}
+
+test "drawn parts have turns that leave no lines before, in and after the passage" {
+  var rng = random.new(1), earlier = 0, inside = 0, later = 0, several = 0
+  for _ in 0..2000 {
+    part = draw_brittle_part(edit rng)
+    some(:no_turn(passage)) = obstacle.find(part) else continue
+    turns = dead_end_turns(part, 0)
+    latest = turns.last() else continue
+    if latest < passage.last_turn {
+      earlier += 1
+    } else if latest < passage.reach {
+      inside += 1
+    } else {
+      later += 1
+    }
+
+    if turns.count(barline => barline > passage.last_turn) > 1 { several += 1 }
   }
+
+  expect earlier >= 3 and inside >= 3 and later >= 3 and several >= 3
 }
 
 test "drawn files have refusals that say each thing about new-page, with and without the other" {

@@ -1,7 +1,7 @@
 import random
 import ./layout
 import ./samples {
-  After, SmallPart, all_candidates, counted_rest, draw_part, fits_unmarked, judge, sample_part,
+  After, SmallPart, counted_rest, draw_part, fits_unmarked, hasty_candidates, judge, sample_part,
   with_movements, with_new_page,
 }
 
@@ -69,14 +69,6 @@ fn first_bad_turn(part: Part, candidate: [After]) -> (Int, Int) {
   }
 
   panic("the candidate has no bad turn")
-}
-
-// Lists the ways to lay out the measures before a barline, if turns took no time.
-fn hasty_candidates(part: Part, barline: Int) -> List<List<After>> {
-  hasty = Part { ..part, turn_time: 0 }
-  all_candidates(barline - 1)
-    .map(start => start + [After.new_page])
-    .filter(candidate => judge(hasty, candidate) is not none)
 }
 
 fn is_too_wide(part: Part, width: Int) -> Bool {

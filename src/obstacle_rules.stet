@@ -58,15 +58,27 @@ pub spec fn pages_can_reach(part: Part, place: Place) -> Bool {
   any lines: List<Line> { leads_to(part, lines, place) }
 }
 
-// A right-hand page can end at the barline, with every rule kept before it, and with music left
-// that can be broken into lines. There may or may not be time to turn it.
-pub spec fn right_page_can_end(part: Part, barline: Int) -> Bool {
-  barline < part.measures.size and lines_can_finish(part, barline) and any line: Line {
+// A right-hand page could end at the barline, with every rule kept before it, whatever comes after.
+// There may or may not be time to turn it.
+pub spec fn right_page_can_reach(part: Part, barline: Int) -> Bool {
+  barline < part.measures.size and any line: Line {
     line.place.side == :right
       and pages_can_reach(part, line.place)
       and is_line(part, line.place.barline, line.run)
       and line.run.end == barline
   }
+}
+
+// The same, with music left that can be broken into lines.
+pub spec fn right_page_can_end(part: Part, barline: Int) -> Bool {
+  right_page_can_reach(part, barline) and lines_can_finish(part, barline)
+}
+
+// A turn could be made at the barline, but the music after it can't be broken into lines.
+pub spec fn is_dead_end(part: Part, barline: Int) -> Bool {
+  right_page_can_reach(part, barline)
+    and has_time_to_turn(part, barline)
+    and not lines_can_finish(part, barline)
 }
 
 pub spec fn rest_length(part: Part, barline: Int) -> Int {

@@ -1,7 +1,7 @@
 // Puts the planner's answers into words.
 import ./layout { Layout, Line }
 import ./obstacle { NoLine, NoTurn, Obstacle }
-import ./obstacle_rules { is_in_the_way }
+import ./obstacle_rules { is_dead_end, is_in_the_way }
 import ./part { Label, Part }
 import ./rules { has_layout, has_rested_before, is_legal, turns_after }
 
@@ -106,6 +106,8 @@ fn explain_no_turn(part: Part, passage: NoTurn) -> List<Text> {
   proved require is_in_the_way(part, :no_turn(passage))
   claim result.has("Without \"new-page\", there would be a layout.")
     == has_layout(part.without_new_pages())
+  claim result.any(line => line.starts_with("There's time to turn "))
+    == any barline in passage.last_turn + 1..part.measures.size { is_dead_end(part, barline) }
 
   NoTurn { last_turn, reach, longest_rest, stranded, fits_without_new_pages } = passage
   is_marked = part.measures[reach].needs_new_page

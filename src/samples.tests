@@ -118,6 +118,23 @@ pub fn draw_part(edit rng: Rng) -> Part {
   }
 }
 
+// Draws a part that can be broken into lines, but where a line that takes a narrow measure from the
+// next often leaves too little, at once or a few lines later.
+pub fn draw_brittle_part(edit rng: Rng) -> Part {
+  lines: List<List<Int>> = [[100], [100], [100], [20, 70], [20, 70], [10, 10, 65]]
+  var widths: List<Int> = [100]
+  while widths.size < 6 { widths.extend(pick(edit rng, lines)) }
+  widths.push(100)
+
+  // The later measures have no time for a turn.
+  restful = rng.between(2, 5)
+  measures = List.filled_by(widths.size, index => {
+    (widths[index], if index < restful and rng.chance(0.8) { 3 } else { 2 })
+  })
+
+  Part { ..sample_part(measures, pick(edit rng, [1, 1, 2])), first_side: pick(edit rng, Side.all) }
+}
+
 // What follows is a slow model, written from the rules in README.md. A candidate layout says what
 // comes after each of the part's first measures.
 pub type After = same_line | new_line | new_page
@@ -167,6 +184,32 @@ pub fn judge(part: Part, candidate: [After]) -> i128? {
   }
 
   total
+}
+
+// Lists the ways to lay out the measures before a barline, if turns took no time.
+pub fn hasty_candidates(part: Part, barline: Int) -> List<List<After>> {
+  hasty = Part { ..part, turn_time: 0 }
+  all_candidates(barline - 1)
+    .map(start => start + [After.new_page])
+    .filter(candidate => judge(hasty, candidate) is not none)
+}
+
+// Lists the barlines after `start` where a layout's beginning can turn the page, but where no way
+// of breaking the whole part into lines has a break.
+pub fn dead_end_turns(part: Part, start: Int) -> List<Size> {
+  whole = hasty_candidates(part, part.measures.size)
+  var barlines = List<Size>()
+  for barline in start + 1..part.measures.size {
+    if whole.any(candidate => candidate[barline - 1] != :same_line) { continue }
+    can_turn = hasty_candidates(part, barline).any(candidate => {
+      pages = candidate.count(after => after == :new_page)
+      (pages % 2 == 1) == (part.first_side == :right) and judge(part, candidate) is not none
+    })
+
+    if can_turn { barlines.push(barline) }
+  }
+
+  barlines
 }
 
 // Some layout keeps every rule but those of "new-page".
