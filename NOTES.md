@@ -1,7 +1,8 @@
 # Notes
 
 ## Open questions
-None.
+- Should a refusal drop "but no right-hand page can end there" when its next line says that there's
+  time to turn at that very barline? The ticket leaves all other words unchanged, so both are printed.
 
 ## Rules that must always hold
 1. I'm never asked to turn a page unless I'm silent there for as long as I need, at the tempos in
@@ -20,8 +21,8 @@ None.
 9. No line holds measures of two movements, and every title has its room on the page with its
    movement's first line.
 10. In every plan that I get, each movement that I marked `new-page` is the first thing on its page.
-11. A refusal for having nowhere to turn says that `new-page` ends the page, or that there would be a
-    layout without it, exactly when that's true.
+11. A refusal for having nowhere to turn says that `new-page` ends the page, that there would be a
+    layout without it, or that a turn leaves no lines, exactly when that's true.
 
 ## Other rules
 - Each turn is judged alone, so two turns may share one silence, even if it's shorter than both

@@ -159,6 +159,10 @@ right-hand page can end. It also points to these causes:
 
 - If that barline begins a movement that's marked `new-page`, it says `"new-page" ends the page` in
   place of "the pages are full", whether or not the page has room left.
+- If a page could be turned anywhere after the passage's start, with every rule kept up to there, but
+  the remaining music makes no lines, it names the latest such barline: `There's time to turn after
+  measure 10, but the music after it can't be broken into lines.` The refusal's other lines don't
+  count that as a place where a page can end.
 - If the part would have a layout with all its `new-page` lines removed, wherever they are, it adds
   `Without "new-page", there would be a layout.`
 
@@ -210,9 +214,15 @@ above, and that a passage in the way is then always found. It's the first of the
   longest at such a barline. If other barlines inside the passage have enough rest for a turn, the
   last of them is the one that it calls "long enough".
 
-**The causes.** Where there's nowhere to turn, it's proved that the refusal's lines include the one
-that begins "Without" just when the part would have a layout with no movement marked `new-page`. The
-order of the lines, and when it says that `"new-page" ends the page`, are only tested.
+**The causes.** Where there's nowhere to turn, it's proved that the lines made for the refusal have:
+
+- One that begins "There's time to turn" just when a turn after the passage's start leaves music that
+  makes no lines. The turn that's found is the latest.
+- The one that begins "Without" just when the part would have a layout with no movement marked
+  `new-page`.
+
+Printing those lines in order, naming that turn's measure, and saying that `"new-page" ends the page`
+are only tested.
 
 The search and finding the passage are proved to end. Neither they nor the wording of the answer
 can crash, unless memory runs out or billions of lines overflow the sum of unevenness.

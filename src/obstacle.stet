@@ -3,8 +3,9 @@ part proofs/obstacle
 
 import ./layout { Line, Place }
 import ./obstacle_rules {
-  all_fit_before, is_in_the_way, lines_can_finish, lines_can_reach, names_longest_rest,
-  names_stranded_rest, pages_can_reach, right_page_can_end, stops_the_lines, stops_the_pages,
+  all_fit_before, is_dead_end, is_in_the_way, is_latest_dead_end, lines_can_finish, lines_can_reach,
+  names_longest_rest, names_stranded_rest, pages_can_reach, right_page_can_end,
+  right_page_can_reach, stops_the_lines, stops_the_pages,
 }
 import ./part { Part, Run, Side, opposite }
 import ./rules {
@@ -23,10 +24,11 @@ pub data NoLine { start: Size, end: Size, short_width: Int, long_width: Int }
 
 // The part can be broken into lines, but not into pages. Each Size is a barline.
 pub data NoTurn {
-  last_turn: Size,     // the latest turn that can be reached, or 0 if there's none
-  reach: Size,         // the furthest that the pages get without another
+  last_turn: Size,  // the latest turn that can be reached, or 0 if there's none
+  reach: Size,  // the furthest that the pages get without another
   longest_rest: Size,  // the best place between those where a right-hand page can end
-  stranded: Size?,     // a rest between those that's long enough, but where no such page can end
+  stranded: Size?,  // a rest between those that's long enough, but where no such page can end
+  dead_end: Size? = none,  // the latest turn past `last_turn` that leaves music that makes no lines
   fits_without_new_pages: Bool = false,
 }
 
@@ -54,7 +56,7 @@ pub fn find(part: Part) -> Obstacle? {
 
   can_finish = where_lines_can_finish(part)
   if not can_finish[0] { return :no_line(find_no_line(part)) }
-  :no_turn(find_no_turn(part, try where_right_pages_can_end(part, can_finish)))
+  :no_turn(find_no_turn(part, try where_right_pages_can_reach(part), can_finish))
 }
 
 // Says for each barline whether the music after it can be broken into lines, ignoring pages.
@@ -147,7 +149,7 @@ data Survey { rows: List<HighestRows>, ends_right_page: List<Bool> }
 fn Survey.add_line(edit self, part: Part, place: Place, run: Run) {
   proved require is_sound(part, self) and pages_can_reach(part, place)
   proved require is_line(part, place.barline, run)
-  proved require run.end < part.measures.size and lines_can_finish(part, run.end)
+  proved require run.end < part.measures.size
   claim is_sound(part, self) and extends(self, old self, place.barline)
   claim has_line(part, self, place, run.end)
   claim never panics
@@ -161,13 +163,10 @@ fn Survey.add_line(edit self, part: Part, place: Place, run: Run) {
   if part.can_end_page(side, run.end) { @rows[run.end].include(opposite(side), 0) }
 }
 
-// Lays pages out from the start in every possible way, and returns none if one gets to the end. It
-// skips the barlines that lines can't finish from, since a turn at one of those would only hide the
-// passage that needs a rest.
-fn where_right_pages_can_end(part: Part, can_finish: [Bool]) -> List<Bool>? {
-  proved require says_where_lines_can_finish(part, can_finish)
+// Lays pages out from the start in every possible way, and returns none if one gets to the end.
+fn where_right_pages_can_reach(part: Part) -> List<Bool>? {
   claim (result is none) == has_layout(part)
-  claim if result is some(ends) { says_where_right_pages_can_end(part, ends) }
+  claim if result is some(ends) { says_where_right_pages_can_reach(part, ends) }
   claim never panics
 
   size = part.measures.size
@@ -182,7 +181,7 @@ fn where_right_pages_can_end(part: Part, can_finish: [Bool]) -> List<Bool>? {
     // The survey has only what can be reached, and has every line that begins before this barline.
     invariant is_sound(part, survey) and is_complete_before(part, survey, barline)
 
-    runs = part.runs_from(barline).filter(run => can_finish[run.end])
+    runs = part.runs_from(barline)
     spec at_barline = survey
     for sides_done, side in Side.all {
       invariant is_sound(part, survey) and extends(survey, at_barline, barline)
@@ -209,27 +208,31 @@ fn where_right_pages_can_end(part: Part, can_finish: [Bool]) -> List<Bool>? {
   survey.ends_right_page
 }
 
-fn find_no_turn(part: Part, ends_right_page: [Bool]) -> NoTurn {
-  proved require says_where_right_pages_can_end(part, ends_right_page)
+// The passage goes by the barlines that lines can finish from, since a turn at any other would only
+// hide the music that needs a rest.
+fn find_no_turn(part: Part, ends_right_page: [Bool], can_finish: [Bool]) -> NoTurn {
+  proved require says_where_lines_can_finish(part, can_finish)
+  proved require says_where_right_pages_can_reach(part, ends_right_page)
   proved require lines_can_finish(part, 0) and not has_layout(part)
   claim stops_the_pages(part, result)
   claim names_longest_rest(part, result) and names_stranded_rest(part, result)
+  claim is_latest_dead_end(part, result.last_turn, result.dead_end)
   claim result.fits_without_new_pages == has_layout(part.without_new_pages())
   claim never panics
 
   var last_turn = 0, blocked = List<Size>()
   for barline in 1..part.measures.size {
     invariant 0 <= last_turn < barline
-    invariant every at in blocked { last_turn < at < barline and ends_right_page[at] }
+    invariant every at in blocked { last_turn < at < barline and right_page_can_end(part, at) }
     invariant every at in last_turn + 1..barline {
-      if ends_right_page[at] { blocked.has(at) and not has_time_to_turn(part, at) }
+      if right_page_can_end(part, at) { blocked.has(at) and not has_time_to_turn(part, at) }
     }
 
     invariant every i in 0..blocked.size {
       every j in i + 1..blocked.size { blocked[i] < blocked[j] }
     }
 
-    if not ends_right_page[barline] { continue }
+    if not (ends_right_page[barline] and can_finish[barline]) { continue }
     if part.can_end_page(:right, barline) {
       last_turn = barline
       blocked.clear()
@@ -263,13 +266,23 @@ fn find_no_turn(part: Part, ends_right_page: [Bool]) -> NoTurn {
     if part.can_end_page(:right, barline) { stranded = barline }
   }
 
-  fits_without_new_pages = can_lay_out(part.without_new_pages())
-  NoTurn { last_turn, reach, longest_rest, stranded, fits_without_new_pages }
+  dead_end = find_dead_end(part, ends_right_page, can_finish, last_turn)
+  fits_without_new_pages = where_right_pages_can_reach(part.without_new_pages()) is none
+  NoTurn { last_turn, reach, longest_rest, stranded, dead_end, fits_without_new_pages }
 }
 
-fn can_lay_out(part: Part) -> Bool {
-  claim result == has_layout(part)
+fn find_dead_end(part: Part, ends_right_page: [Bool], can_finish: [Bool], start: Size) -> Size? {
+  proved require says_where_right_pages_can_reach(part, ends_right_page)
+  proved require says_where_lines_can_finish(part, can_finish)
+  claim is_latest_dead_end(part, start, result)
   claim never panics
 
-  where_right_pages_can_end(part, where_lines_can_finish(part)) is none
+  for barline in reverse start + 1..part.measures.size {
+    invariant every later in barline..part.measures.size { not is_dead_end(part, later) }
+
+    can_turn = ends_right_page[barline] and part.can_end_page(:right, barline)
+    if can_turn and not can_finish[barline] { return barline }
+  }
+
+  none
 }

@@ -1,8 +1,8 @@
 import random
 import ./layout
 import ./samples {
-  After, SmallPart, counted_rest, draw_part, fits_unmarked, hasty_candidates, judge, sample_part,
-  with_movements, with_new_page,
+  After, SmallPart, counted_rest, dead_end_turns, draw_part, fits_unmarked, hasty_candidates, judge,
+  sample_part, with_movements, with_new_page,
 }
 
 test "a measure that's too wide for any line" {
@@ -34,9 +34,15 @@ test "a rest that no line can end at" {
     == :no_turn(NoTurn { last_turn: 0, reach: 3, longest_rest: 3, stranded: 2 })
 }
 
-test "a turn that leads to a dead end doesn't count" {
+test "a turn that leads to a dead end doesn't count, but is named" {
   expect find(sample_part([(80, 0), (20, 0), (80, 9), (40, 0), (100, 0)]))
-    == :no_turn(NoTurn { last_turn: 0, reach: 4, longest_rest: 4, stranded: 3 })
+    == :no_turn(NoTurn { last_turn: 0, reach: 4, longest_rest: 4, stranded: 3, dead_end: 3 })
+}
+
+test "a dead end is named even if it's only reached by turning at another" {
+  measures = [(100, 0), (20, 3), (70, 0), (20, 0), (70, 0), (20, 3), (70, 0), (100, 0)]
+  expect find(sample_part(measures, lines_per_page: 1))
+    == :no_turn(NoTurn { last_turn: 0, reach: 1, longest_rest: 1, stranded: none, dead_end: 6 })
 }
 
 test "a passage that would fit but for a title" {
@@ -108,6 +114,7 @@ fn expected_no_turn(part: Part, candidates: [List<After>]) -> NoTurn {
     reach,
     longest_rest,
     stranded: stranded.map(barline => Size(barline)),
+    dead_end: dead_end_turns(part, last_turn).last(),
     fits_without_new_pages: fits_unmarked(part),
   }
 }

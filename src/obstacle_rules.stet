@@ -121,6 +121,12 @@ pub spec fn names_stranded_rest(part: Part, passage: NoTurn) -> Bool {
   }) and every later in (stranded else last_turn) + 1..=reach { not has_time_to_turn(part, later) }
 }
 
+// It's the last such turn after `start`, however far on, and is none only if there's none.
+pub spec fn is_latest_dead_end(part: Part, start: Int, found: Size?) -> Bool {
+  (if found is some(barline) { start < barline and is_dead_end(part, barline) })
+    and every later in (found else start) + 1..part.measures.size { not is_dead_end(part, later) }
+}
+
 // A measure that's too wide comes first, then a passage that makes no lines, and then the pages.
 pub spec fn is_in_the_way(part: Part, obstacle: Obstacle) -> Bool {
   match obstacle {
@@ -130,6 +136,7 @@ pub spec fn is_in_the_way(part: Part, obstacle: Obstacle) -> Bool {
       and stops_the_pages(part, passage)
       and names_longest_rest(part, passage)
       and names_stranded_rest(part, passage)
+      and is_latest_dead_end(part, passage.last_turn, passage.dead_end)
       and passage.fits_without_new_pages == has_layout(part.without_new_pages())
   }
 }

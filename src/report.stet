@@ -109,7 +109,7 @@ fn explain_no_turn(part: Part, passage: NoTurn) -> List<Text> {
   claim result.any(line => line.starts_with("There's time to turn "))
     == any barline in passage.last_turn + 1..part.measures.size { is_dead_end(part, barline) }
 
-  NoTurn { last_turn, reach, longest_rest, stranded, fits_without_new_pages } = passage
+  NoTurn { last_turn, reach, longest_rest, stranded, dead_end, fits_without_new_pages } = passage
   is_marked = part.measures[reach].needs_new_page
   limit = if is_marked { "\"new-page\" ends the page" } else { "the pages are full" }
   overflow = "{limit} {locate_barline(part, reach)}"
@@ -135,8 +135,18 @@ fn explain_no_turn(part: Part, passage: NoTurn) -> List<Text> {
     )
   }
 
-  // No earlier line can be taken for the next one.
-  prove every line in lines { line.size > 0 and line[0] != 'W' }
+  // No other line can be taken for either of the next two.
+  prove not "Without \"new-page\", there would be a layout.".starts_with("There's time to turn ")
+  prove not "Only the rest before a turn is counted.".starts_with("There's time to turn ")
+  prove every line in lines {
+    not line.starts_with("There's time to turn ") and not line.starts_with("Without")
+  }
+
+  if dead_end is some(barline) {
+    turn = locate_barline(part, barline)
+    lines.push("There's time to turn {turn}, but the music after it can't be broken into lines.")
+  }
+
   if fits_without_new_pages { lines.push("Without \"new-page\", there would be a layout.") }
   if part.count_rest == :before { lines.push("Only the rest before a turn is counted.") }
   lines

@@ -27,9 +27,9 @@ spec fn says_where_lines_can_finish(part: Part, can_finish: [Bool]) -> Bool {
     and every barline, can in can_finish { can == lines_can_finish(part, barline) }
 }
 
-spec fn says_where_right_pages_can_end(part: Part, ends: [Bool]) -> Bool {
+spec fn says_where_right_pages_can_reach(part: Part, ends: [Bool]) -> Bool {
   ends.size == part.measures.size
-    and every barline, can in ends { can == right_page_can_end(part, barline) }
+    and every barline, can in ends { can == right_page_can_reach(part, barline) }
 }
 
 proof fn reaches_start(part: Part) {
@@ -54,10 +54,8 @@ proof fn reaches_on(part: Part, place: Place, run: Run) {
     if may_follow(part, place, run, next) { pages_can_reach(part, next) }
   }
 
-  claim if place.side == :right
-      and run.end < part.measures.size
-      and lines_can_finish(part, run.end) {
-    right_page_can_end(part, run.end)
+  claim if place.side == :right and run.end < part.measures.size {
+    right_page_can_reach(part, run.end)
   }
 
   spec line = Line { place, run }
@@ -89,7 +87,7 @@ spec fn is_sound(part: Part, survey: Survey) -> Bool {
   survey.rows.size == part.measures.size
     and survey.ends_right_page.size == part.measures.size
     and (every barline, ends in survey.ends_right_page {
-      if ends { right_page_can_end(part, barline) }
+      if ends { right_page_can_reach(part, barline) }
     })
     and every barline in 0..survey.rows.size {
       every side: Side {
@@ -125,7 +123,7 @@ spec fn has_line(part: Part, survey: Survey, place: Place, end: Int) -> Bool {
 spec fn has_lines_from(part: Part, survey: Survey, barline: Size, side: Side) -> Bool {
   row = highest_row(survey, barline, side) else return true
   every run: Run {
-    if is_line(part, barline, run) and lines_can_finish(part, run.end) {
+    if is_line(part, barline, run) {
       has_line(part, survey, Place { barline, side, row }, run.end)
     }
   }
@@ -154,7 +152,7 @@ spec fn extends(survey: Survey, before: Survey, barline: Int) -> Bool {
 // By induction along the lines that lead to a place, a finished survey has that place.
 proof fn survey_has_place(part: Part, survey: Survey, lines: [Line], place: Place) {
   require is_complete_before(part, survey, part.measures.size)
-  require leads_to(part, lines, place), lines_can_finish(part, place.barline)
+  require leads_to(part, lines, place)
   decreases lines.size
   claim has_row(survey, place.barline, place.side, place.row)
 
@@ -166,7 +164,7 @@ proof fn survey_has_place(part: Part, survey: Survey, lines: [Line], place: Plac
 
 proof fn survey_has_line(part: Part, survey: Survey, lines: [Line], line: Line) {
   require is_complete_before(part, survey, part.measures.size), leads_to(part, lines, line.place)
-  require is_line(part, line.place.barline, line.run), lines_can_finish(part, line.run.end)
+  require is_line(part, line.place.barline, line.run)
   claim has_line(part, survey, line.place, line.run.end)
 
   survey_has_place(part, survey, lines, line.place)
@@ -176,7 +174,7 @@ proof fn survey_has_line(part: Part, survey: Survey, lines: [Line], line: Line) 
 proof fn survey_is_exact(part: Part, survey: Survey) {
   require is_sound(part, survey), is_complete_before(part, survey, part.measures.size)
   claim not has_layout(part)
-  claim says_where_right_pages_can_end(part, survey.ends_right_page)
+  claim says_where_right_pages_can_reach(part, survey.ends_right_page)
 
   prove every lines: List<Line> {
     if is_legal(part, lines) { lines.size == 0 }
@@ -185,9 +183,7 @@ proof fn survey_is_exact(part: Part, survey: Survey) {
   }
 
   prove every lines: List<Line>, line: Line {
-    if leads_to(part, lines, line.place)
-        and is_line(part, line.place.barline, line.run)
-        and lines_can_finish(part, line.run.end) {
+    if leads_to(part, lines, line.place) and is_line(part, line.place.barline, line.run) {
       has_line(part, survey, line.place, line.run.end)
     }
   } by {
