@@ -838,6 +838,39 @@ test "a refusal tries the part without all of its new pages, even those past the
   })
 }
 
+test "a # in a title is printed, unless it's a word by itself" with scenarios {
+  input = on_pages_of(120, [
+    "movement Prelude in C# minor\nmeasure 100 play 4#solo",
+    "movement Sonata  #2 # in F# major\nnumber 7#cut\nmeasure 100 play 4",
+    "movement Finale #attacca\nmeasure 100 play 4",
+  ])
+  plan = """
+    Page 1 (right), 6 of 6 lines
+      MOVEMENT Prelude in C# minor
+      measure 1  natural width
+      MOVEMENT Sonata #2
+      measure 7  natural width
+      MOVEMENT Finale #attacca
+      measure 1  natural width
+
+    1 page, 0 turns, unevenness 0
+    """
+
+  with_tool(() => expect_plan(input, plan))
+}
+
+test "a refusal has the whole of a title with a # in it" with scenarios {
+  input = on_pages_of(40, ["movement Prelude in C# minor # slow", "measure 100 play 4\n".repeat(2)])
+  reason = """
+    there's nowhere to turn in measures 1-2 (lines 9-10 of the file)
+      Movement: Prelude in C# minor
+      No turn can be reached from the start, and the pages are full after measure 1.
+      A turn needs 3 s, and there's no rest where a right-hand page can end.
+    """
+
+  with_tool(() => expect_no_layout(input, reason))
+}
+
 test "a new-page that's misplaced or repeated ends with 2" with scenarios {
   (heading, message) = each(
     (

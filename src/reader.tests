@@ -83,7 +83,10 @@ test "measures are numbered through a pickup and a multi-measure rest" {
 test "a title is the remaining words, and goes with the next measure" {
   (written, title) = each(
     (" II.\t Scène  aux champs  # slow", "II. Scène aux champs"),
-    ("in C# minor", "in C"),
+    ("in C# minor", "in C# minor"),
+    ("#2 ## F#\t#\tin F#", "#2 ## F#"),
+    ("Finale #\r", "Finale"),
+    ("Finale #\u{a0}attacca", "Finale #\u{a0}attacca"),
     ("measure 9 play 4", "measure 9 play 4"),
     ("序\u{a0}\u{200f}\u{fffd}\r", "序\u{a0}\u{200f}\u{fffd}"),
   )
@@ -97,7 +100,9 @@ test "a title has to be UTF-8, but the comment after it needn't be" {
   end = concat([[0xe8], "ne\nmeasure 9 play 4"])
   expect complaint(start + end)
     == "9: expected the movement's title in UTF-8, but found \"Sc\u{fffd}ne\""
-  expect read_part(concat([start, "#", end])).measures[0].title == "Sc"
+  expect complaint(concat([start, " #", end]))
+    == "9: expected the movement's title in UTF-8, but found \"Sc #\u{fffd}ne\""
+  expect read_part(concat([start, "# # ", end])).measures[0].title == "Sc#"
 }
 
 test "a movement is numbered from 1, unless a number since the last measure says otherwise" {
@@ -200,6 +205,8 @@ test "a mistake is reported with its line" {
     ("title-lines 1.5", "expected the number of title-lines"),
     ("title-lines 1000000", "expected the number of title-lines"),
     ("movement # I", "expected the movement's title, but found the end of the line"),
+    ("movement#2", "expected the movement's title, but found the end of the line"),
+    ("movement C#\u{7}", "expected the movement's title without control characters"),
     ("movement \u{1b}[31mI", "expected the movement's title without control characters"),
     ("movement I\u{7f}", "expected the movement's title without control characters"),
     ("movement I\u{85}", "expected the movement's title without control characters"),
