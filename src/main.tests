@@ -6,7 +6,7 @@ import ./part { Measure, Part }
 import ./sample_files { draw_file }
 import ./samples {
   After, counted_rest, dead_end_turns, draw_brittle_part, fits_unmarked, is_last_of_movement, judge,
-  most_even_candidates,
+  most_even_candidates, pick,
 }
 
 const short_part = """
@@ -1183,4 +1183,27 @@ test "reading a plan back gives each line just the measures that are on it" (see
     expect plan.lines().filter(row => row.starts_with("  measure")).map(row => numbers_in(row))
       == found.lines.map(line => numbers_of(part.measures[line.place.barline..line.run.end]))
   }
+}
+
+// Any word may be in a title, but for a "#" by itself.
+fn draw_title_word(edit rng: random.Rng) -> Text {
+  pieces = ["#", "#", "C", "2", "è", "\u{a0}", "\"", ";", "//", "\\", "movement"]
+  word = List.filled_by(rng.between(1, 3), _ => pick(edit rng, pieces)).join("")
+  if word == "#" { "##" } else { word }
+}
+
+test "a drawn title is printed whole, up to its comment, in a plan and in a refusal" (seed: u64)
+    with scenarios {
+  var rng = random.new(seed)
+  words = List.filled_by(rng.between(1, 4), _ => draw_title_word(edit rng))
+  gap = pick(edit rng, [" ", "\t", " \t "])
+  comment = pick(edit rng, ["", "\r", "{gap}#", "{gap}#\r", "{gap}#{gap}in F# # major"])
+  heading = "{pick(edit rng, ["", gap])}movement{gap}{words.join(gap)}{comment}"
+  title = words.join(" ")
+  with_tool(() => {
+    plan = run_command("-", input: on_tall_pages([heading, "measure 100 play 4"])).stdout
+    expect plan.lines().get(1) == "  MOVEMENT {title}"
+    refusal = run_command("-", input: on_tall_pages([heading, "measure 200 play 4"])).stderr
+    expect refusal.lines().get(1) == "  Movement: {title}"
+  })
 }

@@ -10,8 +10,13 @@ import ./silence { Sound, silence_at, silence_before }
 
 type Number = Decimal(3)
 
-// The words of a line, up to any comment.
-pub spec fn words_of(line: [u8]) -> List<List<u8>> { line.cut('#').0.word_list() }
+// The words of a line, up to any comment. After the word "movement", only a "#" that's a word by
+// itself begins one.
+pub spec fn words_of(line: [u8]) -> List<List<u8>> {
+  words = line.word_list()
+  if word_at(words, 0) != "movement" { return line.cut('#').0.word_list() }
+  words[..words.find("#") else words.size]
+}
 
 pub spec fn thousandths_of(word: [u8]) -> Int {
   if word.size > Size.max_items() or not is_utf8(word) { return 0 }
