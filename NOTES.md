@@ -23,6 +23,7 @@
 10. In every plan that I get, each movement that I marked `new-page` is the first thing on its page.
 11. A refusal for having nowhere to turn says that `new-page` ends the page, that there would be a
     layout without it, or that a turn leaves no lines, exactly when that's true.
+12. Every title is printed whole, up to its comment.
 
 ## Other rules
 - Each turn is judged alone, so two turns may share one silence, even if it's shorter than both
@@ -41,6 +42,8 @@
 - Spaces and tabs separate a title's words. Control characters are Unicode's category Cc, so a
   no-break space, a joiner or a direction mark is part of the title, and is printed as it's given.
   A title has to be UTF-8, but the comment after it needn't be. Two movements may have one title.
+- In `movement#2`, the first word isn't `movement`. So the `#` begins a comment, and what's left is a
+  movement with no title, which is a mistake.
 - After its first line, a refusal names each movement that has a measure in the passage, in order.
 - Repeats aren't planned, and rests are timed in written order.
 - The rest before a turn is the unbroken silence that ends at its barline, wherever that began. It's

@@ -35,8 +35,9 @@ It exits with 0 for a plan, 1 if there's no layout, 2 for a mistake in the file 
 
 ## The part file
 
-Each line says one thing, and `#` begins a comment. Lengths are in millimeters. Numbers are below a
-million, with up to three decimal places, and beats may also be fractions, such as `2/3`.
+Each line says one thing, and `#` begins a comment, except within a title (see "Movements"). Lengths
+are in millimeters. Numbers are below a million, with up to three decimal places, and beats may also
+be fractions, such as `2/3`.
 
 These settings are given once each, anywhere in the file. Only the last three are optional:
 
@@ -111,10 +112,13 @@ Its plan has a line for each title:
 
     2 pages, 1 turn, unevenness 661
 
-A title may be any UTF-8 text without control characters. A `#` still begins a comment, so write
-"C♯ minor" or "C-sharp minor". A `pause` is optional, and goes once between a `movement` line and its
-first measure, but never in the first movement. Every movement needs a measure, and a page has to
-hold a title and one line.
+A title may be any UTF-8 text without control characters. After the word `movement`, a `#` begins a
+comment only if it's a word by itself, so "Prelude in C# minor" and "Sonata #2" are printed whole.
+A comment there needs a space or a tab on both sides of its `#`: `movement Finale # attacca` is
+"Finale", but `movement Finale #attacca` is "Finale #attacca". So no title can have a lone `#`.
+
+A `pause` is optional, and goes once between a `movement` line and its first measure, but never in
+the first movement. Every movement needs a measure, and a page has to hold a title and one line.
 
 A movement that's also played by itself can begin on a new page, so that its pages can be copied:
 
@@ -175,7 +179,7 @@ say below.
 **Reading and timing.** For any file that's accepted, it's proved that:
 
 - The planner gets the settings and the measures' widths that the text gives, and each movement's
-  title and any `new-page` with its first measure.
+  whole title, up to its comment, and any `new-page` with its first measure.
 - The planner gets the whole unbroken silence that the text describes at each barline, and the part
   of it that comes before the barline. Each has every beat at the tempo in force and any pause at
   its given length, and is worked out exactly and then rounded down to a millisecond. That rounding

@@ -146,7 +146,11 @@ fn Draft.read_movement(edit self, edit words: Words, raw_line: [u8], file_line: 
 fn read_title(edit words: Words, raw_line: [u8]) -> Text {
   title = words.remainder()
   if title.is_empty() { fail expected("the movement's title", none) }
-  if raw_line.cut('#').0.utf8() is none { fail expected("the movement's title in UTF-8", title) }
+  for word in raw_line.words() {
+    if word == "#" { break }
+    if word.utf8() is none { fail expected("the movement's title in UTF-8", title) }
+  }
+
   if title.has_controls() {
     fail expected("the movement's title without control characters", title)
   }

@@ -28,8 +28,18 @@ pub spec fn Words.last_taken(self) -> [u8] {
 pub fn Words.new(line: Str) -> Words {
   claim result.words == words_of(line) and result.taken == 0
 
-  (before_comment, _) = line.cut('#')
-  Words { words: before_comment.words().list() }
+  if line.words().first() != "movement" { return Words { words: line.cut('#').0.words().list() } }
+
+  // A title may have a "#" in it, as in "C# minor".
+  var words = List<Str>()
+  for word in line.words() {
+    invariant words + _rest.remaining() == line.word_list() and not words.has("#")
+
+    if word == "#" { break }
+    words.push(word)
+  }
+
+  Words { words }
 }
 
 pub fn Words.next(edit self) -> Text? {
