@@ -887,6 +887,21 @@ test "a new-page that's misplaced or repeated ends with 2" with scenarios {
   })
 }
 
+test "a number that numbers no measure ends with 2" with scenarios {
+  (music, message) = each(
+    (
+      "number 0\nmovement A\nnumber 9\nmeasure 100 play 4",
+      `line 10: "number" is given twice for one measure`,
+    ),
+    ("measure 100 play 4\nnumber 4", `line 9: this "number" has no measure after it`),
+  )
+
+  with_tool(() => {
+    expect run_command("-", input: on_pages_of(40, [music]))
+      == CommandResult { exit_code: 2, stderr: "pageturn: {message}\n" }
+  })
+}
+
 test "input that can't be used ends with 2" with scenarios {
   with_tool(() => {
     expect run_command("x")

@@ -118,6 +118,23 @@ test "a movement is numbered from 1, unless a number since the last measure says
     == [5, first, first + 1]
 }
 
+test "a second number for one measure is reported at its line, even if it's the same" {
+  between = each("", "tempo 90", "movement II")
+  ending = each("", "measure 9 play 4", "multirest 9 measures 2")
+  music = "movement I\nmeasure 9 play 4\nnumber 5\n{between}\nnumber {each(5, 6)}\n{ending}"
+  expect complaint(with_music(music)) == `12: "number" is given twice for one measure`
+}
+
+test "a number after the last measure is reported at its line, if there's no other mistake" {
+  text = with_music("movement I\n{each("measure 9 play 4", "multirest 9 measures 2")}\nnumber 2\n")
+  expect complaint(text + each("", "tempo 90\n")) == `10: this "number" has no measure after it`
+  expect complaint(text + "tempo 0").starts_with("11: expected a tempo")
+  expect complaint(text + "movement II") == "11: this movement has no measures"
+  expect complaint(text + "title-lines 10").starts_with("a title and one line don't fit")
+  expect complaint(text.replace("turn", "#")) == `the file needs a line such as "turn 3"`
+  expect complaint(with_music("number 2")) == `the file needs a line such as "measure 30 play 4"`
+}
+
 test "a movement with no measures is reported at its own line" {
   (music, line) = each(
     ("movement I", 8),
