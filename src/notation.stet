@@ -172,6 +172,24 @@ pub spec fn score_in(file: [u8]) -> Score {
   score_of(text.lines(), text.lines().size)
 }
 
+// The measure that follows line `index`, counting from 0, and the number that the line gives it.
+// It's none unless that's a "number" line.
+pub spec fn number_given(lines: [List<u8>], index: Int) -> (Int, Int)? {
+  words = words_of(try lines.get(index))
+  if word_at(words, 0) != "number" { return none }
+  (score_of(lines, index).widths.size, whole_of(word_at(words, 1)))
+}
+
+// Every "number" in the file has a measure after it, and is that measure's number.
+pub spec fn keeps_every_number(file: [u8], part: Part) -> Bool {
+  text = file.utf8_lossy()
+  text.size <= Size.max_items() and every index in 0..text.lines().size {
+    if number_given(text.lines(), index) is some((at, number)) {
+      part.measures.get(at) is some(measure) and measure.label.first == number
+    }
+  }
+}
+
 pub spec fn bytes_of(title: Text?) -> List<u8>? { (try title).bytes }
 
 // The part has the score's settings, measures, titles and new pages, and each rest has the silence

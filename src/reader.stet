@@ -3,7 +3,9 @@ part proofs/reader
 
 import unicode
 import ./fraction { Fraction }
-import ./notation { Score, bytes_of, score_in, score_of, sounds_of, tempo_at, words_of }
+import ./notation {
+  Score, bytes_of, keeps_every_number, score_in, score_of, sounds_of, tempo_at, words_of,
+}
 import ./part { CountRest, Label, Length, Measure, Part, Side, Squeeze, Stretch, TitleLines }
 import ./ratio { Ratio }
 import ./timing { Span, Tempo, as_sounds }
@@ -42,6 +44,7 @@ data WrittenMeasure {
 
 pub fn read_part(file: [u8]) -> Part {
   claim if succeeds { score_in(file).describes(result) }
+  claim if succeeds { keeps_every_number(file, result) }
 
   // A comment's encoding doesn't matter, but a title's does, so each line's bytes are kept too.
   text = file.utf8_lossy()

@@ -318,3 +318,28 @@ test "any other line break, after any line of a drawn file, is reported at that 
     }
   }
 }
+
+fn is_measure(line: Str) -> Bool { line.starts_with("measure") or line.starts_with("multirest") }
+
+test "a number on any line of a drawn file numbers the next measure, or is reported" (seed: u64) {
+  var rng = random.new(seed)
+  file = draw_file(edit rng)
+  for index in 0..=file.lines.size {
+    lines = file.lines[..index] + ["number 777"] + file.lines[index..]
+    from = (lines[..index].find_last_where(line => is_measure(line)) else -1) + 1
+    size = lines[from..].find_where(line => is_measure(line)) else {
+      expect complaint(lines.join("\n")) == "{index + 1}: this \"number\" has no measure after it"
+      continue
+    }
+
+    gap = lines[from..from + size]
+    if gap.count(line => line.starts_with("number")) == 1 {
+      next = lines[..index].count(line => is_measure(line))
+      expect read_part(lines.join("\n")).measures[next].label.first == 777
+    } else {
+      second = gap.find_last_where(line => line.starts_with("number")) else panic("there are two")
+      expect complaint(lines.join("\n"))
+        == "{from + second + 1}: \"number\" is given twice for one measure"
+    }
+  }
+}
