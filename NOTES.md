@@ -24,6 +24,7 @@
 11. A refusal for having nowhere to turn says that `new-page` ends the page, that there would be a
     layout without it, or that a turn leaves no lines, exactly when that's true.
 12. Every title is printed whole, up to its comment.
+13. Every `number` in an accepted file numbers a measure.
 
 ## Other rules
 - Each turn is judged alone, so two turns may share one silence, even if it's shorter than both
@@ -75,3 +76,5 @@
   alone is too tall.
 - A movement with no measures is reported at its own line, but is only found at the next `movement`
   or the end of the file. So a mistake on a line between those comes first.
+- A second `number` for one measure is reported at its own line. One after the last measure is
+  reported at its line only if the file has no other mistake, even one in the whole file.

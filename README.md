@@ -66,6 +66,9 @@ The music is given in order:
 | `pause 10` | The seconds between this movement and the one before |
 | `new-page` | This movement begins at the top of a page, left or right, with its title first |
 
+Every `number` has to number a measure. So it's a mistake to give a second before that measure, even
+with the same value or a `movement` between them, or to give one after the last measure.
+
 ### Movements
 
 A part with movements has its first `movement` line before any measure, as examples/oboe.part does:
@@ -180,6 +183,7 @@ say below.
 
 - The planner gets the settings and the measures' widths that the text gives, and each movement's
   whole title, up to its comment, and any `new-page` with its first measure.
+- Every `number` has a measure or a multirest after it, and the next of those begins with that number.
 - The planner gets the whole unbroken silence that the text describes at each barline, and the part
   of it that comes before the barline. Each has every beat at the tempo in force and any pause at
   its given length, and is worked out exactly and then rounded down to a millisecond. That rounding
@@ -242,10 +246,10 @@ that it divides both numbers. The program would stop there, and not time a rest 
 
 - That a good file is accepted, and that a mistake is refused with its line. That includes beats that
   don't add up, and a stray line break, either of which could make a rest look longer than it is.
-  It also includes a `pause` or a `new-page` that's misplaced or repeated, a bad title, and a
-  `movement` that has no measures or comes too late. The tests make random files, and then put
-  slips on every line of them.
-- The numbers of the measures, and their lines in the file.
+  It also includes a `pause` or a `new-page` that's misplaced or repeated, a bad title, a
+  `number` that's repeated, and a `movement` that has no measures or comes too late. The tests make
+  random files, and then put slips on every line of them.
+- The numbers of the measures that have no `number`, and every measure's line in the file.
 - The printed pages, lines, titles and figures, and the exit codes. For random files, the whole plan
   is compared with a model that times the rests separately and tries every layout, and the whole
   refusal is compared with the passage that was found.

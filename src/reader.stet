@@ -4,7 +4,8 @@ part proofs/reader
 import unicode
 import ./fraction { Fraction }
 import ./notation {
-  Score, bytes_of, keeps_every_number, score_in, score_of, sounds_of, tempo_at, words_of,
+  Score, bytes_of, keeps_every_number, number_given, score_in, score_of, sounds_of, tempo_at,
+  thousandths_of, whole_of, word_at, words_of,
 }
 import ./part { CountRest, Label, Length, Measure, Part, Side, Squeeze, Stretch, TitleLines }
 import ./ratio { Ratio }
@@ -26,10 +27,13 @@ data Draft {
   title_lines: TitleLines? = none,
   beats: Fraction? = none,
   tempo: Tempo? = none,
-  next_number: Int? = none,  // from a `number` since the last measure
+  next_number: NextNumber? = none,
   heading: Heading? = none,
   measures: List<WrittenMeasure> = [],
 }
+
+// A `number` that's still waiting for its measure.
+data NextNumber { value: Int, file_line: Int }
 
 // A movement that's still waiting for its first measure.
 data Heading { title: Text, file_line: Int, has_pause: Bool = false, needs_new_page: Bool = false }
@@ -52,6 +56,9 @@ pub fn read_part(file: [u8]) -> Part {
   var draft = Draft {}
   for index, line in text.lines() {
     invariant draft.score() == score_of(text.lines(), index)
+    invariant every earlier in 0..index {
+      if number_given(text.lines(), earlier) is some((at, number)) { draft.number_at(at) == number }
+    }
 
     draft.read_line(line, raw_lines[index], index + 1) catch Mistake(mistake) {
       fail BadFile { line: index + 1, message: mistake.message }
@@ -59,11 +66,22 @@ pub fn read_part(file: [u8]) -> Part {
   }
 
   draft.check_movement_has_measures()
-  draft.finish() catch mistake { fail BadFile { line: none, message: mistake.message } }
+  part = draft.finish() catch mistake { fail BadFile { line: none, message: mistake.message } }
+
+  // This comes last, since it's only reported if the file has no other mistake.
+  if draft.next_number is some(unused) {
+    fail BadFile { line: unused.file_line, message: "this \"number\" has no measure after it" }
+  }
+
+  part
 }
 
 fn Draft.read_line(edit self, line: Str, raw_line: [u8], file_line: Int) {
   claim if succeeds { @score() == (old self).score().with_line(words_of(line)) }
+  claim if succeeds { @keeps_numbers_of(old self) }
+  claim if succeeds and word_at(words_of(line), 0) == "number" {
+    @number_at((old self).measures.size) == whole_of(word_at(words_of(line), 1))
+  }
 
   check_is_one_line(line)
   var words = Words(line)
@@ -79,7 +97,7 @@ fn Draft.read_line(edit self, line: Str, raw_line: [u8], file_line: Int) {
     "title-lines" => set_once(edit @title_lines, keyword, read_title_lines(edit words))
     "beats" => @beats = words.beats()
     "tempo" => @tempo = read_tempo(edit words)
-    "number" => @next_number = words.whole("the next measure's number", least: 0)
+    "number" => @read_number(edit words, file_line)
     "movement" => @read_movement(edit words, raw_line, file_line)
     "pause" => @read_pause(edit words)
     "new-page" => @read_new_page()
@@ -137,6 +155,16 @@ fn read_title_lines(edit words: Words) -> TitleLines {
 
 fn read_tempo(edit words: Words) -> Tempo { words.positive("a tempo in beats per minute") }
 
+fn Draft.read_number(edit self, edit words: Words, file_line: Int) {
+  claim @score() == (old self).score()
+
+  if @next_number is not none {
+    fail Mistake { message: "\"number\" is given twice for one measure" }
+  }
+
+  @next_number = NextNumber { value: words.whole("the next measure's number", least: 0), file_line }
+}
+
 fn Draft.read_movement(edit self, edit words: Words, raw_line: [u8], file_line: Int) {
   @check_movement_has_measures()
   if @measures.first() is some(first) and first.title is none {
@@ -170,6 +198,12 @@ fn Draft.check_movement_has_measures(self) {
 
 // The pause becomes a rest at the very end of the earlier movement's last measure.
 fn Draft.read_pause(edit self, edit words: Words) {
+  proved require words.taken == 1
+  claim if succeeds {
+    @score() == (old self).score().with_pause(thousandths_of(word_at((old words).words, 1)))
+      and @keeps_numbers_of(old self)
+  }
+
   edit heading = @heading else fail outside_heading("pause")
   if @measures.is_empty() {
     fail Mistake { message: "the first movement can't have a \"pause\"" }
@@ -193,7 +227,7 @@ fn outside_heading(keyword: Str) -> Mistake {
 fn Draft.read_measure(edit self, edit words: Words, file_line: Int) {
   proved require words.taken == 1
   claim if succeeds {
-    @score() == (old self).score().with_measure((old words).words)
+    @score() == (old self).score().with_measure((old words).words) and @keeps_numbers_of(old self)
   }
 
   spec opening = self
@@ -231,7 +265,7 @@ fn Draft.read_measure(edit self, edit words: Words, file_line: Int) {
 fn Draft.read_multirest(edit self, edit words: Words, file_line: Int) {
   proved require words.taken == 1
   claim if succeeds {
-    @score() == (old self).score().with_multirest((old words).words)
+    @score() == (old self).score().with_multirest((old words).words) and @keeps_numbers_of(old self)
   }
 
   width = words.positive("a width in millimeters")
@@ -245,7 +279,7 @@ fn Draft.add_measure(edit self, width: Length, take spans: List<Span>, count: In
   needs_new_page = @heading is some(heading) and heading.needs_new_page
   title = @heading.take()?.title
   previous = if title is none and @measures.last() is some(last) { last.label.last } else { 0 }
-  first = @next_number.take() else (previous + 1)
+  first = @next_number.take()?.value else (previous + 1)
   label = Label { first, last: first + count - 1, file_line }
   @measures.push(WrittenMeasure { width, spans, label, title, needs_new_page })
 }
@@ -260,6 +294,9 @@ fn Draft.tempo_in_force(self) -> Tempo {
 
 fn Draft.finish(self) -> Part {
   claim if succeeds { @score().describes(result) }
+  claim if succeeds {
+    every index, written in @measures { result.measures.get(index)?.label == written.label }
+  }
 
   (page_width, page_height) = @page else fail missing("page 180 x 250")
   line_height = @line_height else fail missing("line-height 25")

@@ -26,3 +26,15 @@ spec fn Draft.score(self) -> Score {
     measures: @measures.map(measure => as_sounds(measure.spans)),
   }
 }
+
+// The number of the measure at `index`, which may be the one that a `number` is waiting for.
+spec fn Draft.number_at(self, index: Int) -> Int? {
+  if index == @measures.size { return (try @next_number).value }
+  (try @measures.get(index)).label.first
+}
+
+spec fn Draft.keeps_numbers_of(self, before: Draft) -> Bool {
+  every index in 0..=before.measures.size {
+    if before.number_at(index) is some(number) { @number_at(index) == number }
+  }
+}
