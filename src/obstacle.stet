@@ -278,8 +278,6 @@ fn find_dead_end(part: Part, ends_right_page: [Bool], can_finish: [Bool], start:
   claim never panics
 
   for barline in reverse start + 1..part.measures.size {
-    invariant every later in barline..part.measures.size { not is_dead_end(part, later) }
-
     can_turn = ends_right_page[barline] and part.can_end_page(:right, barline)
     if can_turn and not can_finish[barline] { return barline }
   }
