@@ -1,8 +1,9 @@
 # Notes
 
 ## Open questions
-- Should a refusal drop "but no right-hand page can end there" when its next line says that there's
-  time to turn at that very barline? The ticket leaves all other words unchanged, so both are printed.
+- A refusal can say of one barline that "no right-hand page can end there", and then that "There's
+  time to turn" there, but that the music after it makes no lines. Should the first be dropped? The
+  ticket leaves all other words unchanged, so both are printed.
 
 ## Rules that must always hold
 1. I'm never asked to turn a page unless I'm silent there for as long as I need, at the tempos in

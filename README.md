@@ -161,8 +161,8 @@ nothing. Later movements may still share the marked one's pages.
 
 ## When there's nowhere to turn
 
-The refusal names the passage, the barline where "the pages are full", and the longest rest where a
-right-hand page can end. It also points to these causes:
+The refusal names the passage, the longest rest where a right-hand page can end, and the barline
+where "the pages are full". It also points to these causes:
 
 - If that barline begins a movement that's marked `new-page`, it says `"new-page" ends the page` in
   place of "the pages are full", whether or not the page has room left.

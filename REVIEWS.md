@@ -85,3 +85,7 @@ and 10, and nothing rules out 9.
 10. **Lifting the limits on spacing makes a huge part slow.** With `stretch 999999%` and
     `squeeze 99.999%` in place of 10%, and 11 lines to a page, 2,000 measures take 1.2 s, and 10,000
     take 49 s.
+
+## 2027-01-07, the owner's decisions
+
+Points 1, 3, 7 and 9 are fixed, and README.md has their rules. The others stay as limits.
