@@ -80,6 +80,11 @@ fn expect_plan(input: Str, plan: Str) {
   expect run_command("-", input: input) == CommandResult { stdout: "{plan}\n" }
 }
 
+fn expect_mistake(input: Str, message: Str) {
+  expect run_command("-", input: input)
+    == CommandResult { exit_code: 2, stderr: "pageturn: {message}\n" }
+}
+
 // The most even layout has its only rest at the top of the second page.
 const rest_overleaf = """
   page 100 x 40
@@ -139,15 +144,29 @@ test "a count-rest that's unknown or repeated ends with 2" with scenarios {
     ("count-rest before\ncount-rest before", `line 7: "count-rest" is given twice`),
   )
 
-  with_tool(() => {
-    expect run_command("-", input: rest_overleaf.replace("beats", "{setting}\nbeats"))
-      == CommandResult { exit_code: 2, stderr: "pageturn: {message}\n" }
-  })
+  with_tool(() => expect_mistake(rest_overleaf.replace("beats", "{setting}\nbeats"), message))
 }
 
-// A page holds one line, of 100 mm.
-fn on_small_pages(lines: [Str]) -> Text {
-  "page 100 x 20\nline-height 20\nstretch 10%\nsqueeze 10%\n{lines.join("\n")}\n"
+// A part file whose lines are 100 mm wide and 20 mm high, and may be stretched or squeezed by 10%.
+// The given lines begin on line 8.
+fn on_pages_of(
+  height: Int,
+  lines: [Str],
+  turn: Int = 3,
+  beats: Int = 4,
+  tempo: Str = "120",
+) -> Text {
+  """
+    page 100 x {height}
+    line-height 20
+    stretch 10%
+    squeeze 10%
+    turn {turn}
+    beats {beats}
+    tempo {tempo}
+    {lines.join("\n")}
+
+    """
 }
 
 fn plan_of_two_measures(rest: Str) -> Text {
@@ -165,51 +184,44 @@ fn plan_of_two_measures(rest: Str) -> Text {
 
 test "exactly enough rest before a turn gets no remark" with scenarios {
   // Two thirds of a second, and then one third.
-  input = on_small_pages([
-    "turn 1",
-    "count-rest both",
-    "beats 4",
-    "tempo 90",
-    "measure 100 play 2 rest 1 tempo 180 rest 1",
-    "measure 100 rest 3 play 1",
-  ])
+  music = """
+    count-rest both
+    measure 100 play 2 rest 1 tempo 180 rest 1
+    measure 100 rest 3 play 1
+    """
 
+  input = on_pages_of(20, [music], turn: 1, tempo: "90")
   with_tool(() => expect_plan(input, plan_of_two_measures("2 s")))
 }
 
 test "a hair too little rest before a turn is pointed out, and rounded down" with scenarios {
-  input = on_small_pages([
-    "turn 3",
-    "beats 4",
-    "tempo 60.001",
-    "measure 100 play 1 rest 3",
-    "tempo 60",
-    "measure 100 rest 2 play 2",
-  ])
+  music = """
+    measure 100 play 1 rest 3
+    tempo 60
+    measure 100 rest 2 play 2
+    """
 
+  input = on_pages_of(20, [music], tempo: "60.001")
   plan = plan_of_two_measures("4.999 s (only 2.999 s before the turn)")
   with_tool(() => expect_plan(input, plan))
 }
 
 test "a player who needs no time gets no remark" with scenarios {
-  input =
-    on_small_pages(["turn 0", "beats 4", "tempo 60", "measure 100 play 4", "measure 100 play 4"])
+  input = on_pages_of(20, ["measure 100 play 4", "measure 100 play 4"], turn: 0, tempo: "60")
   with_tool(() => expect_plan(input, plan_of_two_measures("0 s")))
 }
 
 test "the rest before a turn may have begun on an earlier page" with scenarios {
-  input = on_small_pages([
-    "turn 3",
-    "first-page left",
-    "beats 2",
-    "tempo 120",
-    "measure 100 play 1 rest 1",
-    "measure 50 rest 2",
-    "measure 50 tempo 80 rest 2",
-    "measure 100 rest 1 play 1",
-    "count-rest before",
-  ])
+  music = """
+    first-page left
+    measure 100 play 1 rest 1
+    measure 50 rest 2
+    measure 50 tempo 80 rest 2
+    measure 100 rest 1 play 1
+    count-rest before
+    """
 
+  input = on_pages_of(20, [music], beats: 2)
   plan = """
     Page 1 (left), 1 of 1 line
       measure 1  natural width
@@ -228,18 +240,16 @@ test "the rest before a turn may have begun on an earlier page" with scenarios {
 }
 
 test "two turns may share one silence that's shorter than both together" with scenarios {
-  input = on_small_pages([
-    "turn 3",
-    "count-rest {each("before", "both")}",
-    "beats 4",
-    "tempo 60",
-    "measure 100 play 1 rest 3",
-    "tempo 240",
-    "measure 100 rest 4",
-    "measure 100 rest 4",
-    "measure 100 play 4",
-  ])
+  music = """
+    count-rest {each("before", "both")}
+    measure 100 play 1 rest 3
+    tempo 240
+    measure 100 rest 4
+    measure 100 rest 4
+    measure 100 play 4
+    """
 
+  input = on_pages_of(20, [music], tempo: "60")
   with_tool(() => {
     plan = run_command("-", input: input).stdout
     expect plan.contains("  TURN after measure 3, in a rest of 5 s\n")
@@ -326,15 +336,13 @@ test "a turn that leaves no lines is named before new-page and count-rest are" w
 }
 
 test "a refusal says so if only the rest before a turn is counted" with scenarios {
-  input = on_small_pages([
-    "turn 3",
-    "count-rest before",
-    "beats 4",
-    "tempo 60",
-    "measure 100 play 2 rest 2",
-    "measure 100 rest 3 play 1",
-  ])
+  music = """
+    count-rest before
+    measure 100 play 2 rest 2
+    measure 100 rest 3 play 1
+    """
 
+  input = on_pages_of(20, [music], tempo: "60")
   reason = """
     there's nowhere to turn in measures 1-2 (lines 9-10 of the file)
       No turn can be reached from the start, and the pages are full after measure 1.
@@ -345,13 +353,13 @@ test "a refusal says so if only the rest before a turn is counted" with scenario
   with_tool(() => expect_no_layout(input, reason))
 }
 
-test "neither a new movement nor the player's last note makes time for a turn" with scenarios {
+test "neither a new number nor the player's last note makes time for a turn" with scenarios {
   (ending, why) = each(
     ("number 1\nmeasure 100 play 4", "there's no rest where a right-hand page can end"),
     ("measure 100 rest 4", "the longest rest is 2 s"),
   )
 
-  input = on_small_pages(["turn 3", "beats 4", "tempo 120", "measure 100 play 4", ending])
+  input = on_pages_of(20, ["measure 100 play 4", ending])
   with_tool(() => {
     run = run_command("-", input: input)
     expect run.exit_code == 1 and run.stderr.contains(why)
@@ -377,27 +385,28 @@ test "measures that make no line are pointed out" with scenarios {
   })
 }
 
-// Only `number` marks the second movement, so it begins in the middle of a line. Its first measure
-// is on line 12 of the file.
-fn two_movements(second_size: Int) -> Text {
-  measure = "measure 20 play 4\n"
-  settings = short_part.cut_text("measure").0
-  "{settings}{measure.repeat(3)}number 1\n{measure.repeat(second_size)}"
-}
+// The numbers start again in the middle of a line of music, on line 12 of the file.
+const renumbered = """
+  measure 20 play 4
+  measure 20 play 4
+  measure 20 play 4
+  number 1
+  measure 20 play 4
+  measure 20 play 4
+  measure 10 play 4
+  measure 20 play 4
+  """
 
-test "a line that runs into a new movement names the measures of both" with scenarios {
+test "a line where the numbers start again names both ranges" with scenarios {
   plan = """
     Page 1 (right), 2 of 2 lines
       measures 1-3, 1-2  natural width
       measures 3-4       natural width
 
     1 page, 0 turns, unevenness 0
-
     """
 
-  with_tool(() => {
-    expect run_command("-", input: two_movements(4)) == CommandResult { stdout: plan }
-  })
+  with_tool(() => expect_plan(on_pages_of(40, [renumbered]), plan))
 }
 
 test "a refusal says which of two measures with the same number it means" with scenarios {
@@ -407,17 +416,10 @@ test "a refusal says which of two measures with the same number it means" with s
       A turn needs 3 s, and there's no rest where a right-hand page can end.
     """
 
-  with_tool(() => expect_no_layout(two_movements(4).replace("x 20", "x 10"), reason))
+  with_tool(() => expect_no_layout(on_pages_of(20, [renumbered]), reason))
 }
 
 const allegro = """
-  page 100 x 100
-  line-height 20
-  stretch 10%
-  squeeze 10%
-  turn 3
-  beats 4
-  tempo 120
   movement I. Allegro
   measure 50 play 4
   measure 50 play 4
@@ -437,19 +439,12 @@ test "a movement begins a new line, below a title that doesn't widen the columns
     1 page, 0 turns, unevenness 0
     """
 
-  with_tool(() => expect_plan("{allegro}\n{second}", plan))
+  with_tool(() => expect_plan(on_pages_of(100, [allegro, second]), plan))
 }
 
 test "a page that's short where a movement ends still adds unevenness" with scenarios {
-  input = """
-    page 100 x 80
-    line-height 20
-    stretch 10%
-    squeeze 10%
-    turn 3
+  music = """
     first-page left
-    beats 4
-    tempo 120
     movement Prelude
     measure 55 play 4
     measure 55 play 4
@@ -472,18 +467,13 @@ test "a page that's short where a movement ends still adds unevenness" with scen
     2 pages, 0 turns, unevenness 525
     """
 
-  with_tool(() => expect_plan(input, plan))
+  with_tool(() => expect_plan(on_pages_of(80, [music]), plan))
 }
 
 test "a page that can't hold a title and one line ends with 2" with scenarios {
   message = `a title and one line don't fit: "title-lines" is 2, and a page holds 2 lines`
-  with_tool(() => {
-    expect run_command("-", input: allegro.replace("x 100", "x 40\ntitle-lines 2"))
-      == CommandResult { exit_code: 2, stderr: "pageturn: {message}\n" }
-  })
+  with_tool(() => expect_mistake(on_pages_of(40, ["title-lines 2", allegro]), message))
 }
-
-const andante = "movement II. Andante\nmeasure 35 play 4\nmeasure 35 play 4"
 
 test "without a pause there's no turn between movements, and the refusal names both"
     with scenarios {
@@ -495,7 +485,8 @@ test "without a pause there's no turn between movements, and the refusal names b
       A turn needs 3 s, and there's no rest where a right-hand page can end.
     """
 
-  with_tool(() => expect_no_layout("{allegro}\n{andante}".replace("x 100", "x 80"), reason))
+  second = "movement II. Andante\nmeasure 35 play 4\nmeasure 35 play 4"
+  with_tool(() => expect_no_layout(on_pages_of(80, [allegro, second]), reason))
 }
 
 test "a refusal names only the passage's movement, just as its title was given" with scenarios {
@@ -507,7 +498,8 @@ test "a refusal names only the passage's movement, just as its title was given" 
       Its width is 200 mm. A line takes 90.91 mm to 111.111 mm of music.
     """
 
-  with_tool(() => expect_no_layout("{allegro}\n{second}\nmovement III\nmeasure 9 play 4", reason))
+  input = on_pages_of(100, [allegro, second, "movement III\nmeasure 9 play 4"])
+  with_tool(() => expect_no_layout(input, reason))
 }
 
 test "a pause makes time to turn between movements" with scenarios {
@@ -534,21 +526,14 @@ test "a pause makes time to turn between movements" with scenarios {
     2 pages, 1 turn, unevenness 400
     """
 
-  with_tool(() => expect_plan("{allegro}\n{second}".replace("x 100", "x 80"), plan))
+  with_tool(() => expect_plan(on_pages_of(80, [allegro, second]), plan))
 }
 
 test "a pause is part of the rest before a later turn" with scenarios {
-  input = """
-    page 100 x 20
-    line-height 20
-    stretch 10%
-    squeeze 10%
-    turn 3
+  music = """
     title-lines 0
     first-page left
     count-rest before
-    beats 4
-    tempo 120
     movement I
     measure 100 play 3 rest 1
     movement II
@@ -573,18 +558,11 @@ test "a pause is part of the rest before a later turn" with scenarios {
     3 pages, 1 turn, unevenness 0
     """
 
-  with_tool(() => expect_plan(input, plan))
+  with_tool(() => expect_plan(on_pages_of(20, [music]), plan))
 }
 
 test "a pause is part of the rest after an earlier turn" with scenarios {
-  input = """
-    page 100 x 40
-    line-height 20
-    stretch 10%
-    squeeze 10%
-    turn 3
-    beats 4
-    tempo 120
+  music = """
     movement I
     measure 100 play 3 rest 1
     measure 40 rest 4
@@ -608,23 +586,19 @@ test "a pause is part of the rest after an earlier turn" with scenarios {
     3 pages, 1 turn, unevenness 400
     """
 
-  with_tool(() => expect_plan(input, plan))
+  with_tool(() => expect_plan(on_pages_of(40, [music]), plan))
 }
 
 test "a pause in the middle of a movement ends with 2" with scenarios {
-  input = "{allegro}\nmovement II. Andante\nmeasure 35 play 4\npause 10\nmeasure 35 play 4"
+  second = "movement II. Andante\nmeasure 35 play 4\npause 10\nmeasure 35 play 4"
+  input = on_pages_of(100, [allegro, second])
   message = `line 14: "pause" has to come between a "movement" line and its first measure`
-  with_tool(() => {
-    expect run_command("-", input: input)
-      == CommandResult { exit_code: 2, stderr: "pageturn: {message}\n" }
-  })
+  with_tool(() => expect_mistake(input, message))
 }
 
-// The settings of `allegro`, so a page holds five lines and the music begins on line 8.
-fn on_tall_pages(lines: [Str]) -> Text { "{allegro.cut_text("movement").0}{lines.join("\n")}\n" }
-
 test "a movement marked new-page begins one, though it would fit below" with scenarios {
-  input = "{allegro}\n{andante}".replace("Andante", "Andante\npause 10\nnew-page")
+  second = "movement II. Andante\npause 10\nnew-page\nmeasure 35 play 4\nmeasure 35 play 4"
+  input = on_pages_of(100, [allegro, second])
   plan = """
     Page 1 (right), 3 of 5 lines
       MOVEMENT I. Allegro
@@ -643,15 +617,8 @@ test "a movement marked new-page begins one, though it would fit below" with sce
 }
 
 test "a later movement may share a new page" with scenarios {
-  input = """
-    page 100 x 120
-    line-height 20
-    stretch 10%
-    squeeze 10%
-    turn 3
+  music = """
     first-page left
-    beats 4
-    tempo 120
     movement Prelude
     measure 55 play 4
     measure 55 play 4
@@ -682,11 +649,11 @@ test "a later movement may share a new page" with scenarios {
     2 pages, 0 turns, unevenness 6525
     """
 
-  with_tool(() => expect_plan(input, plan))
+  with_tool(() => expect_plan(on_pages_of(120, [music]), plan))
 }
 
 test "new-page changes nothing in the first movement" with scenarios {
-  input = on_tall_pages([
+  input = on_pages_of(100, [
     "movement I\nnew-page\nmeasure 50 play 4\nmeasure 50 play 4",
     "movement II\npause 10\nmeasure 60 play 4",
   ])
@@ -704,15 +671,8 @@ test "new-page changes nothing in the first movement" with scenarios {
 }
 
 test "new pages begin on either side, even if titles take no room" with scenarios {
-  input = """
-    page 100 x 60
-    line-height 20
-    stretch 10%
-    squeeze 10%
-    turn 3
+  music = """
     title-lines 0
-    beats 4
-    tempo 120
     movement I
     measure 100 play 4
     movement II
@@ -742,11 +702,11 @@ test "new pages begin on either side, even if titles take no room" with scenario
     3 pages, 1 turn, unevenness 3200
     """
 
-  with_tool(() => expect_plan(input, plan))
+  with_tool(() => expect_plan(on_pages_of(60, [music]), plan))
 }
 
 test "the music before a new page is spread evenly over its pages" with scenarios {
-  input = on_tall_pages([
+  input = on_pages_of(100, [
     "first-page left",
     "movement I" + "\nmeasure 100 play 4".repeat(5),
     "movement II\npause 8\nnew-page\nmeasure 70 play 4",
@@ -774,7 +734,8 @@ test "the music before a new page is spread evenly over its pages" with scenario
 }
 
 test "new-page makes no time for a turn" with scenarios {
-  input = "{allegro}\n{andante}".replace("Andante", "Andante\nnew-page")
+  second = "movement II. Andante\nnew-page\nmeasure 35 play 4\nmeasure 35 play 4"
+  input = on_pages_of(100, [allegro, second])
   reason = """
     there's nowhere to turn in measures 1-3, 1 (lines 9-14 of the file)
       Movement: I. Allegro
@@ -785,11 +746,6 @@ test "new-page makes no time for a turn" with scenarios {
     """
 
   with_tool(() => expect_no_layout(input, reason))
-}
-
-// The settings of `allegro` on a page of any height, so the music begins on line 8.
-fn on_pages_of(height: Int, lines: [Str]) -> Text {
-  on_tall_pages(lines).replace("x 100", "x {height}")
 }
 
 const marked_second = "movement A\nmeasure 100 play 4\nmovement B\nnew-page\nmeasure 100 play 4"
@@ -880,11 +836,8 @@ test "a new-page that's misplaced or repeated ends with 2" with scenarios {
     ("movement II\nnew-page\npause 10\nnew-page", `line 13: "new-page" is given twice`),
   )
 
-  input = on_tall_pages(["movement I", "measure 100 play 4", heading, "measure 60 play 4"])
-  with_tool(() => {
-    expect run_command("-", input: input)
-      == CommandResult { exit_code: 2, stderr: "pageturn: {message}\n" }
-  })
+  input = on_pages_of(100, ["movement I", "measure 100 play 4", heading, "measure 60 play 4"])
+  with_tool(() => expect_mistake(input, message))
 }
 
 test "a number that numbers no measure ends with 2" with scenarios {
@@ -896,23 +849,15 @@ test "a number that numbers no measure ends with 2" with scenarios {
     ("measure 100 play 4\nnumber 4", `line 9: this "number" has no measure after it`),
   )
 
-  with_tool(() => {
-    expect run_command("-", input: on_pages_of(40, [music]))
-      == CommandResult { exit_code: 2, stderr: "pageturn: {message}\n" }
-  })
+  with_tool(() => expect_mistake(on_pages_of(40, [music]), message))
 }
 
 test "input that can't be used ends with 2" with scenarios {
   with_tool(() => {
     expect run_command("x")
       == CommandResult { exit_code: 2, stderr: "pageturn: \"x\": no such file or folder\n" }
-    expect run_command("-", input: "turn 3\nturn 4")
-      == CommandResult { exit_code: 2, stderr: "pageturn: line 2: \"turn\" is given twice\n" }
-    expect run_command("-", input: "") == CommandResult {
-      exit_code: 2,
-      stderr: "pageturn: the file needs a line such as \"page 180 x 250\"\n",
-    }
-
+    expect_mistake("turn 3\nturn 4", `line 2: "turn" is given twice`)
+    expect_mistake("", `the file needs a line such as "page 180 x 250"`)
     expect not run_command("-", input: "\u{1b}[31m").stderr.has('\u{1b}')
     expect run_command("").exit_code == 2
   })
@@ -1216,9 +1161,9 @@ test "a drawn title is printed whole, up to its comment, in a plan and in a refu
   heading = "{pick(edit rng, ["", gap])}movement{gap}{words.join(gap)}{comment}"
   title = words.join(" ")
   with_tool(() => {
-    plan = run_command("-", input: on_tall_pages([heading, "measure 100 play 4"])).stdout
+    plan = run_command("-", input: on_pages_of(100, [heading, "measure 100 play 4"])).stdout
     expect plan.lines().get(1) == "  MOVEMENT {title}"
-    refusal = run_command("-", input: on_tall_pages([heading, "measure 200 play 4"])).stderr
+    refusal = run_command("-", input: on_pages_of(100, [heading, "measure 200 play 4"])).stderr
     expect refusal.lines().get(1) == "  Movement: {title}"
   })
 }
