@@ -1,8 +1,6 @@
 import random
-import ./samples {
-  After, SmallPart, draw_part, judge, most_even_candidates, sample_part, with_movements,
-  with_new_page,
-}
+import ./models/layouts { After, judge, most_even_candidates }
+import ./samples { SmallPart, draw_part, sample_part, with_movements, with_new_page }
 
 // Writes the barline that each line ends at, with a bar between pages.
 fn breaks(part: Part) -> Text {

@@ -2,12 +2,13 @@
 import random
 import tasks
 import server/scenarios { CommandResult, run_command, start_command, write_file }
+import ./models/layouts {
+  After, counted_rest, dead_end_turns, fits_unmarked, is_last_of_movement, judge,
+  most_even_candidates,
+}
 import ./part { Measure, Part }
 import ./sample_files { draw_file }
-import ./samples {
-  After, counted_rest, dead_end_turns, draw_brittle_part, fits_unmarked, is_last_of_movement, judge,
-  most_even_candidates, pick,
-}
+import ./samples { draw_brittle_part, pick }
 
 const short_part = """
   page 100 x 20

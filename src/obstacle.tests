@@ -1,9 +1,9 @@
 import random
 import ./layout
-import ./samples {
-  After, SmallPart, counted_rest, dead_end_turns, draw_part, fits_unmarked, hasty_candidates, judge,
-  sample_part, with_movements, with_new_page,
+import ./models/layouts {
+  After, counted_rest, dead_end_turns, fits_unmarked, hasty_candidates, judge,
 }
+import ./samples { SmallPart, draw_part, sample_part, with_movements, with_new_page }
 
 test "a measure that's too wide for any line" {
   expect find(sample_part([(125, 3), (126, 3), (100, 0)])) == :too_wide(1)
