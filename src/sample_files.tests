@@ -1,23 +1,11 @@
 // Draws part files for tests. Each comes with the Part that it describes, worked out from README.md
 // without the reader, its fractions or its timing.
 import random { Rng }
+import ./models/listener { Pace, Tick, silence_around }
 import ./part { Label, Measure, Part }
 import ./samples { draw_part, pick }
-import ./timing { Rest }
 
 pub data SampleFile { lines: List<Text>, part: Part }
-
-// A tick is a twelfth of a beat. At these tempos, it lasts a whole number of ninths of a
-// millisecond.
-table Pace | written: Str | ninths: Int {
-  slow     | "37.5"       | 1200
-  steady   | "60"         | 750
-  walking  | "90"         | 500
-  brisk    | "112.500"    | 400
-  fast     | "180"        | 250
-}
-
-data Tick { ninths: Int, is_silent: Bool }
 
 // The file so far, and what a listener would have heard of it.
 data Copyist {
@@ -104,16 +92,6 @@ fn Copyist.write_measure(edit self, width: Int) -> Label {
   @lines.push(line)
   @next_number += count
   Label { first: @next_number - count, last: @next_number - 1, file_line: @lines.size }
-}
-
-fn silence_around(ticks: [Tick], barline: Int) -> Rest {
-  var from = barline, to = barline
-  while from > 0 and ticks[from - 1].is_silent { from -= 1 }
-  while to < ticks.size and ticks[to].is_silent { to += 1 }
-  Rest {
-    before: ticks[from..barline].sum(tick => tick.ninths) / 9,
-    whole: ticks[from..to].sum(tick => tick.ninths) / 9,
-  }
 }
 
 pub fn draw_file(edit rng: Rng) -> SampleFile {

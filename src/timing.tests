@@ -1,3 +1,5 @@
+import ./models/listener { Pace, Tick, silence_around }
+
 fn play(beats: Size) -> Span {
   Span { beats: Fraction(beats), tempo: 60_000, is_rest: false }
 }
@@ -48,16 +50,8 @@ test "rounding the rest before one barline takes nothing from the next" {
   expect befores([[play(1), third], [third], [third], [third]]) == [333, 666, 1000, 1333]
 }
 
-// A twelfth of a beat at each of these tempos lasts a whole number of ninths of a millisecond.
-table Pace | tempo: Size | ninths: Int {
-  slow     | 40          | 1125
-  walking  | 90          | 500
-  fast     | 180         | 250
-}
-
 type Twelfths = Int where 1 <= it <= 14
 data Sample { twelfths: Twelfths, pace: Pace, is_rest: Bool }
-data Tick { ninths: Int, is_silent: Bool }
 
 test "agrees with listening outward from each barline, tick by tick" (
   samples: List<(Sample, List<Sample>)>,
@@ -66,7 +60,7 @@ test "agrees with listening outward from each barline, tick by tick" (
   for (first, others) in samples {
     var spans = List<Span>()
     for Sample { twelfths, pace, is_rest } in [first] + others.first_items(2) {
-      spans.push(Span { ..rest(twelfths, pace.tempo, per: 12), is_rest })
+      spans.push(Span { beats: Fraction(twelfths, 12), tempo: pace.tempo, is_rest })
       ticks.grow_by(twelfths, Tick { ninths: pace.ninths, is_silent: is_rest })
     }
 
@@ -74,15 +68,5 @@ test "agrees with listening outward from each barline, tick by tick" (
     barlines.push(ticks.size)
   }
 
-  expected = barlines.map(barline => {
-    var from = barline, to = barline
-    while from > 0 and ticks[from - 1].is_silent { from -= 1 }
-    while to < ticks.size and ticks[to].is_silent { to += 1 }
-    Rest {
-      before: ticks[from..barline].sum(tick => tick.ninths) / 9,
-      whole: ticks[from..to].sum(tick => tick.ninths) / 9,
-    }
-  })
-
-  expect rests_after(measures) == expected
+  expect rests_after(measures) == barlines.map(barline => silence_around(ticks, barline))
 }
