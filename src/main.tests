@@ -1,32 +1,10 @@
 // These tests run the real main on a simulated machine.
 import random
-import tasks
 import server/scenarios { CommandResult, run_command, start_command, write_file }
-import ./models/layouts {
-  After, counted_rest, dead_end_turns, fits_unmarked, is_last_of_movement, judge,
-  most_even_candidates,
-}
-import ./part { Measure, Part }
-import ./sample_files { draw_file }
-import ./samples { draw_brittle_part, pick }
-
-const short_part = """
-  page 100 x 20
-  line-height 10
-  stretch 25%
-  squeeze 20%
-  turn 3
-  beats 4
-  tempo 120
-  measure 45 play 4
-  measure 45 play 2 rest 2
-  measure 100 rest 1 tempo 40 rest 1 play 2
-  measure 40 play 4
-  multirest 30 measures 3
-  measure 40 play 3 rest 1/3 play 2/3
-  measure 100 play 4
-  measure 90 play 4
-  """
+import ./models/layouts { most_even_candidates }
+import ./models/wording { expected_plan, expected_refusal }
+import ./sample_files { draw_file, short_part }
+import ./samples { pick }
 
 fn with_tool(scene: fn()) {
   scenarios.run(main, autostart: false, files: [("horn", short_part)], scene)
@@ -872,190 +850,6 @@ test "a reader that goes away ends the tool with 141" with scenarios {
   })
 }
 
-// Changes one byte of a valid file, or truncates the file there.
-test "damaged input doesn't crash or hang the program" (position: u16, new_byte: u8?) {
-  var input = copy short_part.bytes
-  index = Int(position) % input.size
-  if new_byte is some(byte) { input[index] = byte } else { input.truncate(index) }
-  _ = tasks.isolated(limits: tasks.Limits { cpu: :total(1s), memory: 1 << 28 }, () => {
-    part = reader.read_part(input) catch _ { return "" }
-    if obstacle.find(part) is some(cause) { return report.describe_obstacle(part, cause) }
-    report.describe_layout(part, layout.most_even(part) else panic("nothing is in the way"))
-  })
-}
-
-// Writes units / 10^places, with no trailing zeros.
-fn shown(units: i128, places: Int) -> Text {
-  digits = "{units}".pad_start(places + 1, '0')
-  fraction = digits[digits.size - places..].trim_end_chars("0")
-  "{digits[..digits.size - places]}{if fraction.is_empty() { "" } else { "." }}{fraction}"
-}
-
-fn counted(count: Int, noun: Str) -> Text { "{count} {noun}{if count == 1 { "" } else { "s" }}" }
-
-fn numbers_between(first: Int, last: Int) -> List<Int> {
-  List.filled_by(max(last - first + 1, 0), index => first + index)
-}
-
-fn numbers_of(measures: [Measure]) -> List<Int> {
-  measures.flat_map(measure => numbers_between(measure.label.first, measure.label.last))
-}
-
-// A number is left out if it's in sequence with both of its neighbors.
-fn expected_names(part: Part, start: Int, end: Int) -> Text {
-  numbers = numbers_of(part.measures[start..end])
-  var text = "{if numbers.size == 1 { "measure" } else { "measures" }} {numbers[0]}"
-  for index in 1..numbers.size {
-    if numbers[index - 1] != numbers[index] - 1 {
-      text.add(", {numbers[index]}")
-    } else if numbers.get(index + 1) != numbers[index] + 1 {
-      text.add("-{numbers[index]}")
-    }
-  }
-
-  text
-}
-
-fn expected_spacing(part: Part, start: Int, end: Int) -> Text {
-  width = part.measures[start..end].sum(measure => measure.width)
-  gap = part.page_width - width
-  if gap == 0 or (gap > 0 and is_last_of_movement(part, end - 1)) { return "natural width" }
-
-  tenths = (gap.abs() * 10_000 / width + 5) / 10
-  "{if gap > 0 { "stretched" } else { "squeezed" }} {tenths / 10}.{tenths % 10}%"
-}
-
-fn expected_turn(part: Part, barline: Int) -> Text {
-  last = part.measures[barline - 1]
-  rest = shown(counted_rest(part, barline), 3)
-  turn = "TURN after measure {last.label.last}, in a rest of {rest} s"
-  if part.count_rest == :before or last.rest.before >= part.turn_time { return turn }
-  "{turn} (only {shown(last.rest.before, 3)} s before the turn)"
-}
-
-// The lines of the plan for one of the model's layouts, with single spaces between their words.
-fn expected_plan(part: Part, candidate: [After]) -> List<Text> {
-  var plan = List<Text>(), page = List<Text>(), start = 0, used = 0, pages = 0, turns = 0
-  for index, after in candidate {
-    if part.measures[index].title is some(title) {
-      page.push("MOVEMENT {title}")
-      used += part.title_lines
-    }
-
-    if after == :same_line { continue }
-    end = index + 1
-    page.push("{expected_names(part, start, end)} {expected_spacing(part, start, end)}")
-    start = end
-    used += 1
-    if after == :new_line { continue }
-
-    pages += 1
-    is_right = (pages % 2 == 1) == (part.first_side == :right)
-    room = counted(part.page_height / part.line_height, "line")
-    plan.push("Page {pages} ({if is_right { "right" } else { "left" }}), {used} of {room}")
-    plan.extend(page)
-    page.clear()
-    used = 0
-    if is_right and end < candidate.size {
-      turns += 1
-      plan.push(expected_turn(part, end))
-    }
-
-    plan.push("")
-  }
-
-  score = judge(part, candidate) else panic("the model's layout is legal")
-  plan + ["{counted(pages, "page")}, {counted(turns, "turn")}, unevenness {shown(score, 6)}"]
-}
-
-// Each movement is named at the first of its measures that's in the passage.
-fn expected_movements(part: Part, start: Int, end: Int) -> Text {
-  var text = "", unnamed: Text? = none
-  for index, measure in part.measures {
-    if measure.title is not none { unnamed = measure.title }
-    if start <= index < end and unnamed.take() is some(title) { text.add("\n  Movement: {title}") }
-  }
-
-  text
-}
-
-// This ends a refusal's first line, and has the lines that come straight after it.
-fn expected_passage(part: Part, start: Int, end: Int) -> Text {
-  first = part.measures[start].label.file_line
-  last = part.measures[end - 1].label.file_line
-  in_file = if end - start == 1 { "line {first}" } else { "lines {first}-{last}" }
-  "{expected_names(part, start, end)} ({in_file} of the file){expected_movements(part, start, end)}"
-}
-
-fn expected_barline(part: Part, barline: Int) -> Text {
-  label = part.measures[barline - 1].label
-  is_unique = numbers_of(part.measures).count(number => number == label.last) == 1
-  in_file = if is_unique { "" } else { " (line {label.file_line} of the file)" }
-  "after measure {label.last}{in_file}"
-}
-
-fn expected_width(part: Part, start: Int, end: Int) -> Text {
-  "{shown(part.measures[start..end].sum(measure => measure.width), 3)} mm"
-}
-
-fn expected_no_turn(part: Part, passage: obstacle.NoTurn) -> List<Text> {
-  latest = match passage.last_turn {
-    0 => "No turn can be reached from the start"
-    else => "The latest turn that can be reached is {expected_barline(part, passage.last_turn)}"
-  }
-
-  rest = counted_rest(part, passage.longest_rest)
-  best = if rest == 0 {
-    ", and there's no rest where a right-hand page can end"
-  } else {
-    ". Where a right-hand page can end, the longest rest is {shown(rest, 3)} s, "
-      + expected_barline(part, passage.longest_rest)
-  }
-
-  is_marked = part.measures[passage.reach].needs_new_page
-  stop = if is_marked { `"new-page" ends the page` } else { "the pages are full" }
-  var lines: List<Text> = [
-    "there's nowhere to turn in {expected_passage(part, passage.last_turn, passage.reach + 1)}",
-    "{latest}, and {stop} {expected_barline(part, passage.reach)}.",
-    "A turn needs {shown(part.turn_time, 3)} s{best}.",
-  ]
-
-  if passage.stranded is some(barline) {
-    stranded = expected_barline(part, barline)
-    lines.push("The rest {stranded} is long enough, but no right-hand page can end there.")
-  }
-
-  if dead_end_turns(part, passage.last_turn).last() is some(barline) {
-    turn = expected_barline(part, barline)
-    lines.push("There's time to turn {turn}, but the music after it can't be broken into lines.")
-  }
-
-  if fits_unmarked(part) { lines.push(`Without "new-page", there would be a layout.`) }
-  lines
-}
-
-// obstacle.tests checks the passage, and this checks the words and figures that describe it.
-fn expected_refusal(part: Part) -> List<Text> {
-  limits = "A line takes {shown(part.narrowest_line(), 3)} mm to "
-    + "{shown(part.widest_line(), 3)} mm of music."
-  match obstacle.find(part) else panic("the model found no layout") {
-    :too_wide(index) => [
-      "there's no room on a line for {expected_passage(part, index, index + 1)}",
-      "Its width is {expected_width(part, index, index + 1)}. {limits}",
-    ]
-    :no_line(obstacle.NoLine { start, end, .. }) => [
-      "the lines can't get through {expected_passage(part, start, end)}",
-      limits,
-      "Too little: {expected_names(part, start, end - 1)}, "
-        + "at {expected_width(part, start, end - 1)}.",
-      "Too much: {expected_names(part, start, end)}, at {expected_width(part, start, end)}.",
-    ]
-    :no_turn(passage) if part.count_rest == :both => expected_no_turn(part, passage)
-    :no_turn(passage) =>
-      expected_no_turn(part, passage) + ["Only the rest before a turn is counted."]
-  }
-}
-
 test "what's printed for a drawn file is what trying every layout of its music gives" (seed: u64)
     with scenarios {
   var rng = random.new(seed)
@@ -1074,76 +868,6 @@ test "what's printed for a drawn file is what trying every layout of its music g
       }
     }
   )
-}
-
-fn expect_the_models_refusal(part: Part) {
-  cause = obstacle.find(part) else return
-  expect report.describe_obstacle(part, cause)
-    == "no layout exists: {expected_refusal(part).join("\n  ")}"
-}
-
-// This plans no pages, so it can draw enough files to meet the rarer kinds of refusal.
-test "every line of a refusal has the passage's own measures and figures" (seed: u64) {
-  var rng = random.new(seed)
-  for _ in 0..50 { expect_the_models_refusal(draw_file(edit rng).part) }
-}
-
-test "a refusal names a turn that leaves no lines just when there's one" (seed: u64) {
-  var rng = random.new(seed)
-  for _ in 0..3 { expect_the_models_refusal(draw_brittle_part(edit rng)) }
-}
-
-test "drawn parts have turns that leave no lines before, in and after the passage" {
-  var rng = random.new(1), earlier = 0, inside = 0, later = 0, several = 0
-  for _ in 0..2000 {
-    part = draw_brittle_part(edit rng)
-    some(:no_turn(passage)) = obstacle.find(part) else continue
-    turns = dead_end_turns(part, 0)
-    latest = turns.last() else continue
-    if latest < passage.last_turn {
-      earlier += 1
-    } else if latest < passage.reach {
-      inside += 1
-    } else {
-      later += 1
-    }
-
-    if turns.count(barline => barline > passage.last_turn) > 1 { several += 1 }
-  }
-
-  expect earlier >= 3 and inside >= 3 and later >= 3 and several >= 3
-}
-
-test "drawn files have refusals that say each thing about new-page, with and without the other" {
-  var rng = random.new(1)
-  refusals = List.filled_by(5000, _ => draw_file(edit rng).part).filter_map(part => {
-    if obstacle.find(part) is none { none } else { expected_refusal(part).join("\n") }
-  })
-
-  said = refusals.map(text => (text.contains("ends the page"), text.contains("Without")))
-  for both in [(true, true), (true, false), (false, true)] {
-    expect said.count(pair => pair == both) >= 3
-  }
-}
-
-// Reads a row such as "  measures 7-9, 1  natural width" as a copyist would.
-fn numbers_in(row: Str) -> List<Int> {
-  ranges = row.words().filter(word => word[0].is_digit() and not word.ends_with("%"))
-  ranges.flat_map(range => {
-    ends = range.trim_suffix(",").split('-').map(end => end.to_int() else panic("it's a number"))
-    numbers_between(ends[0], ends[ends.size - 1])
-  })
-}
-
-test "reading a plan back gives each line just the measures that are on it" (seed: u64) {
-  var rng = random.new(seed)
-  for _ in 0..50 {
-    part = draw_file(edit rng).part
-    found = layout.most_even(part) else continue
-    plan = report.describe_layout(part, found)
-    expect plan.lines().filter(row => row.starts_with("  measure")).map(row => numbers_in(row))
-      == found.lines.map(line => numbers_of(part.measures[line.place.barline..line.run.end]))
-  }
 }
 
 // Any word may be in a title, but for a "#" by itself.

@@ -1,10 +1,30 @@
-// Draws part files for tests. Each comes with the Part that it describes, worked out from README.md
-// without the reader, its fractions or its timing.
+// Part files for the tests of several modules, some written out and some drawn.
 import random { Rng }
 import ./models/listener { Pace, Tick, silence_around }
 import ./part { Label, Measure, Part }
 import ./samples { draw_part, pick }
 
+// It has every kind of measure, and needs one turn.
+pub const short_part = """
+  page 100 x 20
+  line-height 10
+  stretch 25%
+  squeeze 20%
+  turn 3
+  beats 4
+  tempo 120
+  measure 45 play 4
+  measure 45 play 2 rest 2
+  measure 100 rest 1 tempo 40 rest 1 play 2
+  measure 40 play 4
+  multirest 30 measures 3
+  measure 40 play 3 rest 1/3 play 2/3
+  measure 100 play 4
+  measure 90 play 4
+  """
+
+// A drawn file comes with the Part that it describes, worked out from README.md without the reader,
+// its fractions or its timing.
 pub data SampleFile { lines: List<Text>, part: Part }
 
 // The file so far, and what a listener would have heard of it.
