@@ -3,10 +3,11 @@ import random
 import server/scenarios { CommandResult, run_command, start_command, write_file }
 import ./models/layouts { most_even_candidates }
 import ./models/wording { expected_plan, expected_refusal }
-import ./sample_files { draw_file, short_part }
+import ./sample_files { allegro, draw_file, on_pages_of, renumbered, short_part }
 import ./samples { pick }
 
-fn with_tool(scene: fn()) {
+// The tool's disk has one file, "horn", which holds `short_part`.
+pub fn with_tool(scene: fn()) {
   scenarios.run(main, autostart: false, files: [("horn", short_part)], scene)
 }
 
@@ -57,11 +58,6 @@ test "the README's example with movements turns in its pause" with scenarios {
 
 fn expect_plan(input: Str, plan: Str) {
   expect run_command("-", input: input) == CommandResult { stdout: "{plan}\n" }
-}
-
-fn expect_mistake(input: Str, message: Str) {
-  expect run_command("-", input: input)
-    == CommandResult { exit_code: 2, stderr: "pageturn: {message}\n" }
 }
 
 // The most even layout has its only rest at the top of the second page.
@@ -115,37 +111,6 @@ test "counting only the rest before a turn keeps it on the page that's turned" w
     """
 
   with_tool(() => expect_plan(rest_overleaf.replace("beats", "count-rest before\nbeats"), plan))
-}
-
-test "a count-rest that's unknown or repeated ends with 2" with scenarios {
-  (setting, message) = each(
-    ("count-rest after", `line 6: expected before or both, but found "after"`),
-    ("count-rest before\ncount-rest before", `line 7: "count-rest" is given twice`),
-  )
-
-  with_tool(() => expect_mistake(rest_overleaf.replace("beats", "{setting}\nbeats"), message))
-}
-
-// A part file whose lines are 100 mm wide and 20 mm high, and may be stretched or squeezed by 10%.
-// The given lines begin on line 8.
-fn on_pages_of(
-  height: Int,
-  lines: [Str],
-  turn: Int = 3,
-  beats: Int = 4,
-  tempo: Str = "120",
-) -> Text {
-  """
-    page 100 x {height}
-    line-height 20
-    stretch 10%
-    squeeze 10%
-    turn {turn}
-    beats {beats}
-    tempo {tempo}
-    {lines.join("\n")}
-
-    """
 }
 
 fn plan_of_two_measures(rest: Str) -> Text {
@@ -364,18 +329,6 @@ test "measures that make no line are pointed out" with scenarios {
   })
 }
 
-// The numbers start again in the middle of a line of music, on line 12 of the file.
-const renumbered = """
-  measure 20 play 4
-  measure 20 play 4
-  measure 20 play 4
-  number 1
-  measure 20 play 4
-  measure 20 play 4
-  measure 10 play 4
-  measure 20 play 4
-  """
-
 test "a line where the numbers start again names both ranges" with scenarios {
   plan = """
     Page 1 (right), 2 of 2 lines
@@ -397,13 +350,6 @@ test "a refusal says which of two measures with the same number it means" with s
 
   with_tool(() => expect_no_layout(on_pages_of(20, [renumbered]), reason))
 }
-
-const allegro = """
-  movement I. Allegro
-  measure 50 play 4
-  measure 50 play 4
-  measure 30 play 4
-  """
 
 test "a movement begins a new line, below a title that doesn't widen the columns" with scenarios {
   second = "movement  II.  Scène aux champs  # slow\nmeasure 35 play 4\nmeasure 35 play 4"
@@ -447,11 +393,6 @@ test "a page that's short where a movement ends still adds unevenness" with scen
     """
 
   with_tool(() => expect_plan(on_pages_of(80, [music]), plan))
-}
-
-test "a page that can't hold a title and one line ends with 2" with scenarios {
-  message = `a title and one line don't fit: "title-lines" is 2, and a page holds 2 lines`
-  with_tool(() => expect_mistake(on_pages_of(40, ["title-lines 2", allegro]), message))
 }
 
 test "without a pause there's no turn between movements, and the refusal names both"
@@ -566,13 +507,6 @@ test "a pause is part of the rest after an earlier turn" with scenarios {
     """
 
   with_tool(() => expect_plan(on_pages_of(40, [music]), plan))
-}
-
-test "a pause in the middle of a movement ends with 2" with scenarios {
-  second = "movement II. Andante\nmeasure 35 play 4\npause 10\nmeasure 35 play 4"
-  input = on_pages_of(100, [allegro, second])
-  message = `line 14: "pause" has to come between a "movement" line and its first measure`
-  with_tool(() => expect_mistake(input, message))
 }
 
 test "a movement marked new-page begins one, though it would fit below" with scenarios {
@@ -804,42 +738,6 @@ test "a refusal has the whole of a title with a # in it" with scenarios {
     """
 
   with_tool(() => expect_no_layout(input, reason))
-}
-
-test "a new-page that's misplaced or repeated ends with 2" with scenarios {
-  (heading, message) = each(
-    (
-      "new-page\nmovement II\npause 10",
-      `line 10: "new-page" has to come between a "movement" line and its first measure`,
-    ),
-    ("movement II\nnew-page\npause 10\nnew-page", `line 13: "new-page" is given twice`),
-  )
-
-  input = on_pages_of(100, ["movement I", "measure 100 play 4", heading, "measure 60 play 4"])
-  with_tool(() => expect_mistake(input, message))
-}
-
-test "a number that numbers no measure ends with 2" with scenarios {
-  (music, message) = each(
-    (
-      "number 0\nmovement A\nnumber 9\nmeasure 100 play 4",
-      `line 10: "number" is given twice for one measure`,
-    ),
-    ("measure 100 play 4\nnumber 4", `line 9: this "number" has no measure after it`),
-  )
-
-  with_tool(() => expect_mistake(on_pages_of(40, [music]), message))
-}
-
-test "input that can't be used ends with 2" with scenarios {
-  with_tool(() => {
-    expect run_command("x")
-      == CommandResult { exit_code: 2, stderr: "pageturn: \"x\": no such file or folder\n" }
-    expect_mistake("turn 3\nturn 4", `line 2: "turn" is given twice`)
-    expect_mistake("", `the file needs a line such as "page 180 x 250"`)
-    expect not run_command("-", input: "\u{1b}[31m").stderr.has('\u{1b}')
-    expect run_command("").exit_code == 2
-  })
 }
 
 test "a reader that goes away ends the tool with 141" with scenarios {

@@ -23,6 +23,48 @@ pub const short_part = """
   measure 90 play 4
   """
 
+// A part file whose lines are 100 mm wide and 20 mm high, and may be stretched or squeezed by 10%.
+// The given lines begin on line 8.
+pub fn on_pages_of(
+  height: Int,
+  lines: [Str],
+  turn: Int = 3,
+  beats: Int = 4,
+  tempo: Str = "120",
+) -> Text {
+  """
+    page 100 x {height}
+    line-height 20
+    stretch 10%
+    squeeze 10%
+    turn {turn}
+    beats {beats}
+    tempo {tempo}
+    {lines.join("\n")}
+
+    """
+}
+
+// Music for `on_pages_of`. This movement takes a title and two lines, and has no rest.
+pub const allegro = """
+  movement I. Allegro
+  measure 50 play 4
+  measure 50 play 4
+  measure 30 play 4
+  """
+
+// The numbers start again in the middle of a line of music, on line 12 of the file.
+pub const renumbered = """
+  measure 20 play 4
+  measure 20 play 4
+  measure 20 play 4
+  number 1
+  measure 20 play 4
+  measure 20 play 4
+  measure 10 play 4
+  measure 20 play 4
+  """
+
 // A drawn file comes with the Part that it describes, worked out from README.md without the reader,
 // its fractions or its timing.
 pub data SampleFile { lines: List<Text>, part: Part }
