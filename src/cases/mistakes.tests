@@ -33,6 +33,11 @@ test "a page that can't hold a title and one line ends with 2" with scenarios {
   with_tool(() => expect_mistake(on_pages_of(40, ["title-lines 2", allegro]), message))
 }
 
+test "a measure whose beats don't add up ends with 2" with scenarios {
+  message = `line 8: the measure's beats add up to 11/3, but "beats" is 4`
+  with_tool(() => expect_mistake(on_pages_of(100, ["measure 100 play 3 rest 2/3"]), message))
+}
+
 test "a number that numbers no measure ends with 2" with scenarios {
   (music, message) = each(
     (

@@ -1,5 +1,5 @@
 // Worked examples of the plans that main prints.
-import server/scenarios { CommandResult, run_command }
+import server/scenarios { CommandResult, run_command, write_file }
 import /src/main { with_tool }
 import /src/sample_files { allegro, on_pages_of, renumbered }
 
@@ -19,6 +19,62 @@ test "a line where the numbers start again names both ranges" with scenarios {
     """
 
   with_tool(() => expect_plan(on_pages_of(40, [renumbered]), plan))
+}
+
+test "of two layouts that are equally even, the one with the longer line is printed"
+    with scenarios {
+  input = """
+    page 100 x 100
+    line-height 20
+    stretch 25%
+    squeeze 20%
+    turn 3
+    beats 4
+    tempo 120
+    measure 90 play 4
+    measure 20 play 4
+    measure 90 play 4
+    measure 100 play 4
+    """
+  plan = """
+    Page 1 (right), 3 of 5 lines
+      measures 1-2  squeezed 9.1%
+      measure 3     stretched 11.1%
+      measure 4     natural width
+
+    1 page, 0 turns, unevenness 200
+    """
+
+  with_tool(() => expect_plan(input, plan))
+}
+
+test "a file with CR LF may begin at any number, and start again within a line" with scenarios {
+  music = """
+    number 118
+    measure 30 play 4
+    measure 30 play 4
+    number 1
+    measure 40 play 4
+    measure 100 play 4
+    measure 50 play 4
+    """
+  plan = """
+    Page 1 (right), 2 of 2 lines
+      measures 118-119, 1  natural width
+      measure 2            natural width
+      TURN after measure 2, in a rest of 0 s
+
+    Page 2 (left), 1 of 2 lines
+      measure 3  natural width
+
+    2 pages, 1 turn, unevenness 0
+
+    """
+
+  with_tool(() => {
+    write_file("flute.part", on_pages_of(40, [music], turn: 0).replace("\n", "\r\n"))
+    expect run_command("flute.part") == CommandResult { stdout: plan }
+  })
 }
 
 // Turns and their remarks
@@ -162,6 +218,55 @@ test "two turns may share one silence that's shorter than both together" with sc
     expect plan.contains("  TURN after measure 3, in a rest of 5 s\n")
     expect plan.ends_with("4 pages, 2 turns, unevenness 0\n")
   })
+}
+
+test "of two turns in one silence, only the one with too little before it gets a remark"
+    with scenarios {
+  music = """
+    measure 100 play 4
+    measure 100 rest 4
+    measure 100 rest 4
+    measure 100 play 4
+    """
+  plan = """
+    Page 1 (right), 1 of 1 line
+      measure 1  natural width
+      TURN after measure 1, in a rest of 4 s (only 0 s before the turn)
+
+    Page 2 (left), 1 of 1 line
+      measure 2  natural width
+
+    Page 3 (right), 1 of 1 line
+      measure 3  natural width
+      TURN after measure 3, in a rest of 4 s
+
+    Page 4 (left), 1 of 1 line
+      measure 4  natural width
+
+    4 pages, 2 turns, unevenness 0
+    """
+
+  with_tool(() => expect_plan(on_pages_of(20, [music]), plan))
+}
+
+test "a rest is timed from numbers in any spelling, and not by an unused tempo or beats"
+    with scenarios {
+  input = """
+    page 100 x 20
+    line-height 20
+    stretch 10%
+    squeeze 10%
+    turn +1
+    beats 4e0
+    tempo 30
+    tempo 60
+    measure 100 play 10/3 rest 2/3
+    measure 100 rest 1/3 play 19/6 rest .5
+    tempo 200
+    beats 3
+    """
+
+  with_tool(() => expect_plan(input, plan_of_two_measures("1 s (only 0.666 s before the turn)")))
 }
 
 // Movements and their titles

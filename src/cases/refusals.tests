@@ -29,6 +29,28 @@ test "measures that make no line are pointed out" with scenarios {
   })
 }
 
+test "a measure that's too wide is named before earlier ones that make no line" with scenarios {
+  input = on_pages_of(100, ["measure 60 play 4", "measure 60 play 4", "measure 111.112 play 4"])
+  reason = """
+    there's no room on a line for measure 3 (line 10 of the file)
+      Its width is 111.112 mm. A line takes 90.91 mm to 111.111 mm of music.
+    """
+
+  with_tool(() => expect_no_layout(input, reason))
+}
+
+test "the last two measures may be too little for a line, and then too much" with scenarios {
+  input = on_pages_of(100, ["measure 100 play 4", "measure 60 play 4", "measure 60 play 4"])
+  reason = """
+    the lines can't get through measures 2-3 (lines 9-10 of the file)
+      A line takes 90.91 mm to 111.111 mm of music.
+      Too little: measure 2, at 60 mm.
+      Too much: measures 2-3, at 120 mm.
+    """
+
+  with_tool(() => expect_no_layout(input, reason))
+}
+
 test "a refusal names only the passage's movement, just as its title was given" with scenarios {
   title = each("II. Andante", "II. שיר\u{200f}")
   second = "movement {title}\nmeasure 35 play 4\nmeasure 200 play 4"
@@ -221,6 +243,28 @@ test "a refusal names the latest turn that leaves no lines" with scenarios {
     expect_no_layout(on_pages_of(20, [dead_ends]), reason)
     expect run_command("-", input: on_pages_of(20, [dead_ends.replace("80", "81")])).exit_code == 0
   })
+}
+
+test "a turn that leaves no lines is the reason that no right-hand page can end there"
+    with scenarios {
+  music = """
+    count-rest before
+    measure 92 play 4
+    multirest 12 measures 2
+    measure 85 play 4
+    measure 100 play 4
+    measure 100 play 4
+    """
+  reason = """
+    there's nowhere to turn in measures 1-6 (lines 9-13 of the file)
+      No turn can be reached from the start, and the pages are full after measure 5.
+      A turn needs 3 s, and there's no rest where a right-hand page can end.
+      The rest after measure 3 is long enough, but no right-hand page can end there.
+      There's time to turn after measure 3, but the music after it can't be broken into lines.
+      Only the rest before a turn is counted.
+    """
+
+  with_tool(() => expect_no_layout(on_pages_of(60, [music]), reason))
 }
 
 test "a turn that leaves no lines is named before new-page and count-rest are" with scenarios {
