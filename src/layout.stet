@@ -187,7 +187,7 @@ fn choose(part: Part, choices: [Choices], place: Place, runs: [Run]) -> Choice? 
       continue
     }
 
-    if part.can_end_page(place.side, run.end) {
+    if part.has_time_to_leave(place.side, run.end) {
       next_page = Place { barline: run.end, side: opposite(place.side), row: 0 }
       page_cost = squared(empty_rows * part.line_height)
       proof leads_to_place(part, place, run, next_page)

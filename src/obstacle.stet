@@ -24,12 +24,12 @@ pub data NoLine { start: Size, end: Size, short_width: Int, long_width: Int }
 
 // The part can be broken into lines, but not into pages. Each Size is a barline.
 pub data NoTurn {
-  last_turn: Size,  // the latest turn that can be reached, or 0 if there's none
-  reach: Size,  // the furthest that the pages get without another
+  last_turn: Size,     // the latest turn that can be reached, or 0 if there's none
+  reach: Size,         // the furthest that the pages get without another
   longest_rest: Size,  // the best place between those where a right-hand page can end
-  stranded: Size?,  // a rest between those that's long enough, but where no such page can end
-  dead_end: Size? = none,  // the latest turn past `last_turn` that leaves music that makes no lines
-  fits_without_new_pages: Bool = false,
+  stranded: Size?,     // a rest between those that's long enough, but where no such page can end
+  dead_end: Size?,     // the latest turn past `last_turn` that leaves music that makes no lines
+  fits_without_new_pages: Bool,
 }
 
 // Every caller has to prove that the part has no layout.
@@ -56,7 +56,10 @@ pub fn find(part: Part) -> Obstacle? {
 
   can_finish = where_lines_can_finish(part)
   if not can_finish[0] { return :no_line(find_no_line(part)) }
-  :no_turn(find_no_turn(part, try where_right_pages_can_reach(part), can_finish))
+  match survey_pages(part) {
+    :get_to_end => none
+    :stuck(right_page_reaches) => :no_turn(find_no_turn(part, right_page_reaches, can_finish))
+  }
 }
 
 // Says for each barline whether the music after it can be broken into lines, ignoring pages.
@@ -143,7 +146,7 @@ fn HighestRows.include(edit self, side: Side, row: Size) {
 }
 
 // What's been found by laying pages out from the start, with an item for each barline but the last.
-data Survey { rows: List<HighestRows>, ends_right_page: List<Bool> }
+data Survey { rows: List<HighestRows>, right_page_reaches: List<Bool> }
 
 // Notes where the next line can begin, after one that goes at this place.
 fn Survey.add_line(edit self, part: Part, place: Place, run: Run) {
@@ -156,23 +159,27 @@ fn Survey.add_line(edit self, part: Part, place: Place, run: Run) {
 
   proof reaches_on(part, place, run)
   Place { side, row, .. } = place
-  if side == :right { @ends_right_page[run.end] = true }
+  if side == :right { @right_page_reaches[run.end] = true }
   below = row + part.rows_at(place.barline)
   empty_rows = part.lines_per_page() - below
   if part.can_share_page(run.end, empty_rows) { @rows[run.end].include(side, below) }
-  if part.can_end_page(side, run.end) { @rows[run.end].include(opposite(side), 0) }
+  if part.has_time_to_leave(side, run.end) { @rows[run.end].include(opposite(side), 0) }
 }
 
-// Lays pages out from the start in every possible way, and returns none if one gets to the end.
-fn where_right_pages_can_reach(part: Part) -> List<Bool>? {
-  claim (result is none) == has_layout(part)
-  claim if result is some(ends) { says_where_right_pages_can_reach(part, ends) }
+// Either some pages get to the end of the part, or they're all stuck before it. If they're stuck,
+// the list says for each barline but the last whether a right-hand page reaches it.
+type Pages = get_to_end | stuck(right_page_reaches: List<Bool>)
+
+// Lays pages out from the start in every possible way.
+fn survey_pages(part: Part) -> Pages {
+  claim (result is :get_to_end) == has_layout(part)
+  claim if result is :stuck(reaches) { says_where_right_pages_can_reach(part, reaches) }
   claim never panics
 
   size = part.measures.size
   var survey = Survey {
     rows: List.filled(size, HighestRows {}),
-    ends_right_page: List.filled(size, false),
+    right_page_reaches: List.filled(size, false),
   }
 
   survey.rows[0].include(part.first_side, 0)
@@ -196,7 +203,7 @@ fn where_right_pages_can_reach(part: Part) -> List<Bool>? {
 
         if run.end == size {
           proof reaches_end(part, place, run)
-          return none
+          return :get_to_end
         }
 
         survey.add_line(part, place, run)
@@ -205,14 +212,14 @@ fn where_right_pages_can_reach(part: Part) -> List<Bool>? {
   }
 
   proof survey_is_exact(part, survey)
-  survey.ends_right_page
+  :stuck(survey.right_page_reaches)
 }
 
 // The passage goes by the barlines that lines can finish from, since a turn at any other would only
 // hide the music that needs a rest.
-fn find_no_turn(part: Part, ends_right_page: [Bool], can_finish: [Bool]) -> NoTurn {
+fn find_no_turn(part: Part, right_page_reaches: [Bool], can_finish: [Bool]) -> NoTurn {
   proved require says_where_lines_can_finish(part, can_finish)
-  proved require says_where_right_pages_can_reach(part, ends_right_page)
+  proved require says_where_right_pages_can_reach(part, right_page_reaches)
   proved require lines_can_finish(part, 0) and not has_layout(part)
   claim stops_the_pages(part, result)
   claim names_longest_rest(part, result) and names_stranded_rest(part, result)
@@ -232,8 +239,8 @@ fn find_no_turn(part: Part, ends_right_page: [Bool], can_finish: [Bool]) -> NoTu
       every j in i + 1..blocked.size { blocked[i] < blocked[j] }
     }
 
-    if not (ends_right_page[barline] and can_finish[barline]) { continue }
-    if part.can_end_page(:right, barline) {
+    if not (right_page_reaches[barline] and can_finish[barline]) { continue }
+    if part.has_time_to_leave(:right, barline) {
       last_turn = barline
       blocked.clear()
     } else {
@@ -263,22 +270,22 @@ fn find_no_turn(part: Part, ends_right_page: [Bool], can_finish: [Bool]) -> NoTu
       not has_time_to_turn(part, later)
     }
 
-    if part.can_end_page(:right, barline) { stranded = barline }
+    if part.has_time_to_leave(:right, barline) { stranded = barline }
   }
 
-  dead_end = find_dead_end(part, ends_right_page, can_finish, last_turn)
-  fits_without_new_pages = where_right_pages_can_reach(part.without_new_pages()) is none
+  dead_end = find_dead_end(part, right_page_reaches, can_finish, last_turn)
+  fits_without_new_pages = survey_pages(part.without_new_pages()) is :get_to_end
   NoTurn { last_turn, reach, longest_rest, stranded, dead_end, fits_without_new_pages }
 }
 
-fn find_dead_end(part: Part, ends_right_page: [Bool], can_finish: [Bool], start: Size) -> Size? {
-  proved require says_where_right_pages_can_reach(part, ends_right_page)
+fn find_dead_end(part: Part, right_page_reaches: [Bool], can_finish: [Bool], start: Size) -> Size? {
+  proved require says_where_right_pages_can_reach(part, right_page_reaches)
   proved require says_where_lines_can_finish(part, can_finish)
   claim is_latest_dead_end(part, start, result)
   claim never panics
 
   for barline in reverse start + 1..part.measures.size {
-    can_turn = ends_right_page[barline] and part.can_end_page(:right, barline)
+    can_turn = right_page_reaches[barline] and part.has_time_to_leave(:right, barline)
     if can_turn and not can_finish[barline] { return barline }
   }
 

@@ -5,6 +5,18 @@ import ./models/layouts {
 }
 import ./samples { SmallPart, draw_part, sample_part, with_movements, with_new_page }
 
+// A passage with nowhere to turn, and no more to say of it than what's given.
+fn no_turn(
+  last_turn: Size,
+  reach: Size,
+  longest_rest: Size,
+  stranded: Size? = none,
+  dead_end: Size? = none,
+  fits_without_new_pages: Bool = false,
+) -> Obstacle {
+  :no_turn(NoTurn { last_turn, reach, longest_rest, stranded, dead_end, fits_without_new_pages })
+}
+
 test "a measure that's too wide for any line" {
   expect find(sample_part([(125, 3), (126, 3), (100, 0)])) == :too_wide(1)
 }
@@ -16,51 +28,46 @@ test "measures that are too little for a line, and then too much" {
 
 test "a passage that outlasts two facing pages" {
   part = sample_part([(100, 3), (100, 2), (100, 0), (100, 1), (100, 0), (100, 0), (100, 3)])
-  expect find(part) == :no_turn(NoTurn { last_turn: 1, reach: 5, longest_rest: 2, stranded: none })
+  expect find(part) == no_turn(last_turn: 1, reach: 5, longest_rest: 2)
 }
 
 test "of several rests that are equally long, the latest is shown" {
   part = sample_part([(100, 2), (100, 2), (100, 0), (100, 0)], lines_per_page: 3)
-  expect find(part) == :no_turn(NoTurn { last_turn: 0, reach: 3, longest_rest: 2, stranded: none })
+  expect find(part) == no_turn(last_turn: 0, reach: 3, longest_rest: 2)
 }
 
 test "of several rests that no line can end at, the latest is shown" {
   expect find(sample_part([(100, 0), (30, 9), (30, 3), (40, 0), (100, 0)]))
-    == :no_turn(NoTurn { last_turn: 0, reach: 4, longest_rest: 4, stranded: 3 })
+    == no_turn(last_turn: 0, reach: 4, longest_rest: 4, stranded: 3)
 }
 
 test "a rest that no line can end at" {
   expect find(sample_part([(100, 0), (50, 9), (50, 0), (100, 0)]))
-    == :no_turn(NoTurn { last_turn: 0, reach: 3, longest_rest: 3, stranded: 2 })
+    == no_turn(last_turn: 0, reach: 3, longest_rest: 3, stranded: 2)
 }
 
 test "a turn that leads to a dead end doesn't count, but is named" {
   expect find(sample_part([(80, 0), (20, 0), (80, 9), (40, 0), (100, 0)]))
-    == :no_turn(NoTurn { last_turn: 0, reach: 4, longest_rest: 4, stranded: 3, dead_end: 3 })
+    == no_turn(last_turn: 0, reach: 4, longest_rest: 4, stranded: 3, dead_end: 3)
 }
 
 test "a dead end is named even if it's only reached by turning at another" {
   measures = [(100, 0), (20, 3), (70, 0), (20, 0), (70, 0), (20, 3), (70, 0), (100, 0)]
   expect find(sample_part(measures, lines_per_page: 1))
-    == :no_turn(NoTurn { last_turn: 0, reach: 1, longest_rest: 1, stranded: none, dead_end: 6 })
+    == no_turn(last_turn: 0, reach: 1, longest_rest: 1, dead_end: 6)
 }
 
 test "a passage that would fit but for a title" {
   part = with_movements(sample_part(List.filled(3, (100, 0)), lines_per_page: 4), [0, 2])
-  expect find(part) == :no_turn(NoTurn { last_turn: 0, reach: 2, longest_rest: 2, stranded: none })
+  expect find(part) == no_turn(last_turn: 0, reach: 2, longest_rest: 2)
   expect find(Part { ..part, title_lines: 0 }) is none
 }
 
 test "a passage that would fit but for a new page, whatever rests come after it" {
   part = with_movements(sample_part([(100, 2), (100, 9), (100, 0)], lines_per_page: 9), [0, 1])
   expect find(part) is none
-  expect find(with_new_page(part, 1)) == :no_turn(NoTurn {
-    last_turn: 0,
-    reach: 1,
-    longest_rest: 1,
-    stranded: none,
-    fits_without_new_pages: true,
-  })
+  expect find(with_new_page(part, 1))
+    == no_turn(last_turn: 0, reach: 1, longest_rest: 1, fits_without_new_pages: true)
 }
 
 // Returns the last good turn of a candidate, and the first bad one.

@@ -58,8 +58,9 @@ pub spec fn pages_can_reach(part: Part, place: Place) -> Bool {
   any lines: List<Line> { leads_to(part, lines, place) }
 }
 
-// A right-hand page could end at the barline, with every rule kept before it, whatever comes after.
-// There may or may not be time to turn it.
+// A turn at a barline needs three separate things: a right-hand page that reaches it, music after
+// it that makes lines, and time to turn. This is the first: the page's last line ends at the
+// barline, with every rule kept before it.
 pub spec fn right_page_can_reach(part: Part, barline: Int) -> Bool {
   barline < part.measures.size and any line: Line {
     line.place.side == :right
@@ -69,7 +70,8 @@ pub spec fn right_page_can_reach(part: Part, barline: Int) -> Bool {
   }
 }
 
-// The same, with music left that can be broken into lines.
+// This is the first two, which is what a refusal means by "where a right-hand page can end". There
+// may or may not be time to turn it.
 pub spec fn right_page_can_end(part: Part, barline: Int) -> Bool {
   right_page_can_reach(part, barline) and lines_can_finish(part, barline)
 }

@@ -159,6 +159,6 @@ pub fn Part.rest_at(self, barline: Size) -> Milliseconds {
 }
 
 // A left-hand page faces the next one, so only a right-hand page ends with a turn.
-pub fn Part.can_end_page(self, side: Side, barline: Size) -> Bool {
+pub fn Part.has_time_to_leave(self, side: Side, barline: Size) -> Bool {
   side == :left or @rest_at(barline) >= @turn_time
 }

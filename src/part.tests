@@ -27,8 +27,8 @@ test "a movement's last line is treated as the part's is, and takes nothing from
 
 test "only a right-hand page needs a rest at its end" {
   part = sample_part([(100, 2), (100, 3), (100, 0)])
-  expect part.can_end_page(:left, 1) and not part.can_end_page(:right, 1)
-  expect part.can_end_page(:right, 2)
+  expect part.has_time_to_leave(:left, 1) and not part.has_time_to_leave(:right, 1)
+  expect part.has_time_to_leave(:right, 2)
 }
 
 expect Part { ..sample_part([(1, 0)]), page_height: 39_999 }.lines_per_page() == 3

@@ -27,9 +27,9 @@ spec fn says_where_lines_can_finish(part: Part, can_finish: [Bool]) -> Bool {
     and every barline, can in can_finish { can == lines_can_finish(part, barline) }
 }
 
-spec fn says_where_right_pages_can_reach(part: Part, ends: [Bool]) -> Bool {
-  ends.size == part.measures.size
-    and every barline, can in ends { can == right_page_can_reach(part, barline) }
+spec fn says_where_right_pages_can_reach(part: Part, reaches: [Bool]) -> Bool {
+  reaches.size == part.measures.size
+    and every barline, can in reaches { can == right_page_can_reach(part, barline) }
 }
 
 proof fn reaches_start(part: Part) {
@@ -85,9 +85,9 @@ proof fn reaches_end(part: Part, place: Place, run: Run) {
 // All that the survey has found can really be reached.
 spec fn is_sound(part: Part, survey: Survey) -> Bool {
   survey.rows.size == part.measures.size
-    and survey.ends_right_page.size == part.measures.size
-    and (every barline, ends in survey.ends_right_page {
-      if ends { right_page_can_reach(part, barline) }
+    and survey.right_page_reaches.size == part.measures.size
+    and (every barline, reaches in survey.right_page_reaches {
+      if reaches { right_page_can_reach(part, barline) }
     })
     and every barline in 0..survey.rows.size {
       every side: Side {
@@ -111,7 +111,7 @@ spec fn has_row(survey: Survey, barline: Int, side: Side, row: Int) -> Bool {
 // The survey has all that follows from a line between this place and `end`.
 spec fn has_line(part: Part, survey: Survey, place: Place, end: Int) -> Bool {
   end < part.measures.size
-    and (if place.side == :right { survey.ends_right_page.get(end) == true })
+    and (if place.side == :right { survey.right_page_reaches.get(end) == true })
     and (if (rows_used(part, place) + rows_taken(part, end)) * part.line_height <= part.page_height
         and not must_begin_page(part, end) {
           has_row(survey, end, place.side, rows_used(part, place))
@@ -137,8 +137,8 @@ spec fn is_complete_before(part: Part, survey: Survey, end: Size) -> Bool {
 
 // The survey has lost nothing, and has only gained rows after the barline.
 spec fn extends(survey: Survey, before: Survey, barline: Int) -> Bool {
-  (every at, ends in before.ends_right_page {
-    if ends { survey.ends_right_page.get(at) == true }
+  (every at, reaches in before.right_page_reaches {
+    if reaches { survey.right_page_reaches.get(at) == true }
   })
     and every at in 0..before.rows.size {
       every side: Side {
@@ -174,7 +174,7 @@ proof fn survey_has_line(part: Part, survey: Survey, lines: [Line], line: Line) 
 proof fn survey_is_exact(part: Part, survey: Survey) {
   require is_sound(part, survey), is_complete_before(part, survey, part.measures.size)
   claim not has_layout(part)
-  claim says_where_right_pages_can_reach(part, survey.ends_right_page)
+  claim says_where_right_pages_can_reach(part, survey.right_page_reaches)
 
   prove every lines: List<Line> {
     if is_legal(part, lines) { lines.size == 0 }
