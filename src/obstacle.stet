@@ -3,9 +3,9 @@ part proofs/obstacle
 
 import ./layout { Line, Place }
 import ./obstacle_rules {
-  all_fit_before, is_dead_end, is_in_the_way, is_latest_dead_end, lines_can_finish, lines_can_reach,
-  names_longest_rest, names_stranded_rest, pages_can_reach, right_page_can_end,
-  right_page_can_reach, stops_the_lines, stops_the_pages,
+  all_fit_before, is_dead_end, is_in_the_way, is_latest_dead_end, is_longest_rest, is_stranded_rest,
+  lines_can_finish, lines_can_reach, pages_can_reach, right_page_can_end, right_page_can_reach,
+  says_why_pages_stop, stops_the_lines, stops_the_pages,
 }
 import ./part { Part, Run, Side, opposite }
 import ./rules {
@@ -215,67 +215,79 @@ fn survey_pages(part: Part) -> Pages {
   :stuck(survey.right_page_reaches)
 }
 
-// The passage goes by the barlines that lines can finish from, since a turn at any other would only
-// hide the music that needs a rest.
 fn find_no_turn(part: Part, right_page_reaches: [Bool], can_finish: [Bool]) -> NoTurn {
   proved require says_where_lines_can_finish(part, can_finish)
   proved require says_where_right_pages_can_reach(part, right_page_reaches)
   proved require lines_can_finish(part, 0) and not has_layout(part)
-  claim stops_the_pages(part, result)
-  claim names_longest_rest(part, result) and names_stranded_rest(part, result)
-  claim is_latest_dead_end(part, result.last_turn, result.dead_end)
-  claim result.fits_without_new_pages == has_layout(part.without_new_pages())
+  claim says_why_pages_stop(part, result)
   claim never panics
 
-  var last_turn = 0, blocked = List<Size>()
+  // The passage goes by the barlines that lines can finish from, since a turn at any other would
+  // only hide the music that needs a rest.
+  can_end = List.filled_by(part.measures.size, at => right_page_reaches[at] and can_finish[at])
+  (last_turn, reach) = find_passage(part, can_end)
+  NoTurn {
+    last_turn,
+    reach,
+    longest_rest: find_longest_rest(part, can_end, last_turn, reach),
+    stranded: find_stranded_rest(part, last_turn, reach),
+    dead_end: find_dead_end(part, right_page_reaches, can_finish, last_turn),
+    fits_without_new_pages: fits_without_new_pages(part),
+  }
+}
+
+// Returns the latest turn that can be reached, or 0, and the last barline where a right-hand page
+// can end.
+fn find_passage(part: Part, can_end: [Bool]) -> (Size, Size) {
+  proved require says_where_right_pages_can_end(part, can_end)
+  proved require lines_can_finish(part, 0) and not has_layout(part)
+  claim stops_the_pages(part, result.0, result.1)
+  claim never panics
+
+  var last_turn = 0, reach = 0
   for barline in 1..part.measures.size {
-    invariant 0 <= last_turn < barline
-    invariant every at in blocked { last_turn < at < barline and right_page_can_end(part, at) }
+    invariant 0 <= last_turn <= reach < barline and (reach == 0 or right_page_can_end(part, reach))
+    invariant last_turn == 0
+      or (right_page_can_end(part, last_turn) and has_time_to_turn(part, last_turn))
     invariant every at in last_turn + 1..barline {
-      if right_page_can_end(part, at) { blocked.has(at) and not has_time_to_turn(part, at) }
+      if right_page_can_end(part, at) { at <= reach and not has_time_to_turn(part, at) }
     }
 
-    invariant every i in 0..blocked.size {
-      every j in i + 1..blocked.size { blocked[i] < blocked[j] }
-    }
-
-    if not (right_page_reaches[barline] and can_finish[barline]) { continue }
-    if part.has_time_to_leave(:right, barline) {
-      last_turn = barline
-      blocked.clear()
-    } else {
-      blocked.push(barline)
-    }
+    if not can_end[barline] { continue }
+    reach = barline
+    if part.has_time_to_leave(:right, barline) { last_turn = barline }
   }
 
   proof right_page_follows(part, last_turn)
-  reach = blocked.last() else panic("pages that can't finish must stop at a turn")
-  var longest_rest = reach, stranded: Size? = none
-  for index, barline in reverse blocked {
-    invariant blocked.has(longest_rest)
-      and every earlier in blocked[..index] { earlier <= longest_rest }
-    invariant every other in blocked[index..] {
-      part.rest_at(other) < part.rest_at(longest_rest)
-        or (part.rest_at(other) == part.rest_at(longest_rest) and other <= longest_rest)
-    }
+  (last_turn, reach)
+}
 
-    if part.rest_at(barline) > part.rest_at(longest_rest) { longest_rest = barline }
+fn find_longest_rest(part: Part, can_end: [Bool], last_turn: Size, reach: Size) -> Size {
+  proved require says_where_right_pages_can_end(part, can_end)
+  proved require stops_the_pages(part, last_turn, reach)
+  claim is_longest_rest(part, last_turn, reach, result)
+  claim never panics
+
+  var longest = reach
+  for barline in reverse last_turn + 1..reach {
+    invariant is_longest_rest(part, barline - 1, reach, longest)
+
+    if can_end[barline] and part.rest_at(barline) > part.rest_at(longest) { longest = barline }
   }
 
-  for barline in last_turn + 1..reach {
-    invariant if stranded is some(at) { last_turn < at < barline and has_time_to_turn(part, at) }
+  longest
+}
 
-    // It's the latest so far.
-    invariant every later in (stranded else last_turn) + 1..barline {
-      not has_time_to_turn(part, later)
-    }
+fn find_stranded_rest(part: Part, last_turn: Size, reach: Size) -> Size? {
+  proved require stops_the_pages(part, last_turn, reach)
+  claim is_stranded_rest(part, last_turn, reach, result)
+  claim never panics
 
-    if part.has_time_to_leave(:right, barline) { stranded = barline }
+  for barline in reverse last_turn + 1..reach {
+    if part.has_time_to_leave(:right, barline) { return barline }
   }
 
-  dead_end = find_dead_end(part, right_page_reaches, can_finish, last_turn)
-  fits_without_new_pages = survey_pages(part.without_new_pages()) is :get_to_end
-  NoTurn { last_turn, reach, longest_rest, stranded, dead_end, fits_without_new_pages }
+  none
 }
 
 fn find_dead_end(part: Part, right_page_reaches: [Bool], can_finish: [Bool], start: Size) -> Size? {
@@ -290,4 +302,11 @@ fn find_dead_end(part: Part, right_page_reaches: [Bool], can_finish: [Bool], sta
   }
 
   none
+}
+
+fn fits_without_new_pages(part: Part) -> Bool {
+  claim result == has_layout(part.without_new_pages())
+  claim never panics
+
+  survey_pages(part.without_new_pages()) is :get_to_end
 }

@@ -90,8 +90,7 @@ pub spec fn rest_length(part: Part, barline: Int) -> Int {
 
 // The passage runs from the last turn that can be made to the last place where a right-hand page
 // can end, and no such page ends at a long enough rest after that turn.
-pub spec fn stops_the_pages(part: Part, passage: NoTurn) -> Bool {
-  NoTurn { last_turn, reach, .. } = passage
+pub spec fn stops_the_pages(part: Part, last_turn: Int, reach: Int) -> Bool {
   (last_turn == 0 or (right_page_can_end(part, last_turn) and has_time_to_turn(part, last_turn)))
     and last_turn < reach
     and right_page_can_end(part, reach)
@@ -100,10 +99,9 @@ pub spec fn stops_the_pages(part: Part, passage: NoTurn) -> Bool {
     }
 }
 
-// Of the places in the passage where a right-hand page can end, it names the one with the longest
+// Of the places in the passage where a right-hand page can end, it's the one with the longest
 // rest, and the latest if there's a tie.
-pub spec fn names_longest_rest(part: Part, passage: NoTurn) -> Bool {
-  NoTurn { last_turn, reach, longest_rest, .. } = passage
+pub spec fn is_longest_rest(part: Part, last_turn: Int, reach: Int, longest_rest: Int) -> Bool {
   longest = rest_length(part, longest_rest)
   last_turn < longest_rest <= reach
     and right_page_can_end(part, longest_rest)
@@ -115,9 +113,8 @@ pub spec fn names_longest_rest(part: Part, passage: NoTurn) -> Bool {
     }
 }
 
-// It names the passage's last rest that would be long enough, if there's one.
-pub spec fn names_stranded_rest(part: Part, passage: NoTurn) -> Bool {
-  NoTurn { last_turn, reach, stranded, .. } = passage
+// It's the passage's last rest that would be long enough, and is none only if there's none.
+pub spec fn is_stranded_rest(part: Part, last_turn: Int, reach: Int, stranded: Size?) -> Bool {
   (if stranded is some(barline) {
     last_turn < barline < reach and has_time_to_turn(part, barline)
   }) and every later in (stranded else last_turn) + 1..=reach { not has_time_to_turn(part, later) }
@@ -129,16 +126,20 @@ pub spec fn is_latest_dead_end(part: Part, start: Int, found: Size?) -> Bool {
     and every later in (found else start) + 1..part.measures.size { not is_dead_end(part, later) }
 }
 
+pub spec fn says_why_pages_stop(part: Part, passage: NoTurn) -> Bool {
+  NoTurn { last_turn, reach, longest_rest, stranded, dead_end, fits_without_new_pages } = passage
+  stops_the_pages(part, last_turn, reach)
+    and is_longest_rest(part, last_turn, reach, longest_rest)
+    and is_stranded_rest(part, last_turn, reach, stranded)
+    and is_latest_dead_end(part, last_turn, dead_end)
+    and fits_without_new_pages == has_layout(part.without_new_pages())
+}
+
 // A measure that's too wide comes first, then a passage that makes no lines, and then the pages.
 pub spec fn is_in_the_way(part: Part, obstacle: Obstacle) -> Bool {
   match obstacle {
     :too_wide(index) => is_first_too_wide(part, index)
     :no_line(passage) => all_fit_before(part, part.measures.size) and stops_the_lines(part, passage)
-    :no_turn(passage) => lines_can_finish(part, 0)
-      and stops_the_pages(part, passage)
-      and names_longest_rest(part, passage)
-      and names_stranded_rest(part, passage)
-      and is_latest_dead_end(part, passage.last_turn, passage.dead_end)
-      and passage.fits_without_new_pages == has_layout(part.without_new_pages())
+    :no_turn(passage) => lines_can_finish(part, 0) and says_why_pages_stop(part, passage)
   }
 }

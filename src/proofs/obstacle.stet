@@ -32,6 +32,11 @@ spec fn says_where_right_pages_can_reach(part: Part, reaches: [Bool]) -> Bool {
     and every barline, can in reaches { can == right_page_can_reach(part, barline) }
 }
 
+spec fn says_where_right_pages_can_end(part: Part, can_end: [Bool]) -> Bool {
+  can_end.size == part.measures.size
+    and every barline, can in can_end { can == right_page_can_end(part, barline) }
+}
+
 proof fn reaches_start(part: Part) {
   spec start = Place { barline: 0, side: part.first_side, row: 0 }
   claim pages_can_reach(part, start)
