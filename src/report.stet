@@ -1,4 +1,6 @@
 // Puts the planner's answers into words.
+part proofs/report
+
 import ./layout { Layout, Line }
 import ./obstacle { NoLine, NoTurn, Obstacle }
 import ./obstacle_rules { is_dead_end, is_in_the_way }
@@ -109,47 +111,65 @@ fn explain_no_turn(part: Part, passage: NoTurn) -> List<Text> {
   claim result.any(line => line.starts_with("There's time to turn "))
     == any barline in passage.last_turn + 1..part.measures.size { is_dead_end(part, barline) }
 
-  NoTurn { last_turn, reach, longest_rest, stranded, dead_end, fits_without_new_pages } = passage
+  proof causes_stand_out()
+  var lines = describe_passage(part, passage)
+  if passage.dead_end is some(barline) { lines.push(describe_dead_end(part, barline)) }
+  if passage.fits_without_new_pages { lines.push("Without \"new-page\", there would be a layout.") }
+  if part.count_rest == :before { lines.push("Only the rest before a turn is counted.") }
+  lines
+}
+
+fn describe_passage(part: Part, passage: NoTurn) -> List<Text> {
+  proved require is_in_the_way(part, :no_turn(passage))
+  claim every line in result { is_about_passage(line) }
+  claim never panics
+
+  NoTurn { last_turn, reach, longest_rest, stranded, .. } = passage
+  var lines = introduce(part, "there's nowhere to turn in", last_turn, reach + 1)
+  lines.push(describe_reach(part, last_turn, reach))
+  lines.push(describe_longest_rest(part, longest_rest))
+  if stranded is some(barline) { lines.push(describe_stranded_rest(part, barline)) }
+  lines
+}
+
+fn describe_reach(part: Part, last_turn: Size, reach: Size) -> Text {
+  claim result.starts_with("No turn ") or result.starts_with("The ")
+
   is_marked = part.measures[reach].needs_new_page
   limit = if is_marked { "\"new-page\" ends the page" } else { "the pages are full" }
   overflow = "{limit} {locate_barline(part, reach)}"
-  needed = "A turn needs {seconds(part.turn_time)}"
-  longest = part.rest_at(longest_rest)
-  var lines = introduce(part, "there's nowhere to turn in", last_turn, reach + 1) + [
-    if last_turn == 0 {
-      "No turn can be reached from the start, and {overflow}."
-    } else {
-      "The latest turn that can be reached is {locate_barline(part, last_turn)}, and {overflow}."
-    },
-    if longest == 0 {
-      "{needed}, and there's no rest where a right-hand page can end."
-    } else {
-      "{needed}. Where a right-hand page can end, the longest rest is {seconds(longest)}, "
-        + "{locate_barline(part, longest_rest)}."
-    },
-  ]
-
-  if stranded is some(barline) {
-    lines.push(
-      "The rest {locate_barline(part, barline)} is long enough, but no right-hand page can end there."
-    )
+  if last_turn == 0 {
+    return "No turn can be reached from the start, and {overflow}."
   }
 
-  // No other line can be taken for either of the next two.
-  prove not "Without \"new-page\", there would be a layout.".starts_with("There's time to turn ")
-  prove not "Only the rest before a turn is counted.".starts_with("There's time to turn ")
-  prove every line in lines {
-    not line.starts_with("There's time to turn ") and not line.starts_with("Without")
+  "The latest turn that can be reached is {locate_barline(part, last_turn)}, and {overflow}."
+}
+
+fn describe_longest_rest(part: Part, barline: Size) -> Text {
+  claim result.starts_with("A turn ")
+
+  longest = part.rest_at(barline)
+  available = if longest == 0 {
+    ", and there's no rest where a right-hand page can end"
+  } else {
+    ". Where a right-hand page can end, the longest rest is {seconds(longest)}, "
+      + locate_barline(part, barline)
   }
 
-  if dead_end is some(barline) {
-    turn = locate_barline(part, barline)
-    lines.push("There's time to turn {turn}, but the music after it can't be broken into lines.")
-  }
+  "A turn needs {seconds(part.turn_time)}{available}."
+}
 
-  if fits_without_new_pages { lines.push("Without \"new-page\", there would be a layout.") }
-  if part.count_rest == :before { lines.push("Only the rest before a turn is counted.") }
-  lines
+fn describe_stranded_rest(part: Part, barline: Size) -> Text {
+  claim result.starts_with("The ")
+
+  "The rest {locate_barline(part, barline)} is long enough, but no right-hand page can end there."
+}
+
+fn describe_dead_end(part: Part, barline: Size) -> Text {
+  claim result.starts_with("There's time to turn ")
+
+  turn = locate_barline(part, barline)
+  "There's time to turn {turn}, but the music after it can't be broken into lines."
 }
 
 // Says what the trouble is and where, and then names each movement that has a measure there.
