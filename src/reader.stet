@@ -51,8 +51,9 @@ pub fn read_part(file: [u8]) -> Part {
   claim if succeeds { keeps_every_number(file, result) }
 
   // A comment's encoding doesn't matter, but a title's does, so each line's bytes are kept too.
+  // `lines` drops a byte order mark, so the bytes have to lose it as well.
   text = file.utf8_lossy()
-  raw_lines = file.split('\n').list()
+  raw_lines = (file.strip_prefix("\u{feff}") else file).split('\n').list()
   var draft = Draft {}
   for index, line in text.lines() {
     invariant draft.score() == score_of(text.lines(), index)
@@ -84,7 +85,7 @@ fn Draft.read_line(edit self, line: Str, raw_line: [u8], file_line: Int) {
   }
 
   check_is_one_line(line)
-  var words = Words(line)
+  var words = Words(line, raw_line)
   keyword = words.next() else return
   match keyword {
     "page" => set_once(edit @page, keyword, read_page_size(edit words))
@@ -98,7 +99,7 @@ fn Draft.read_line(edit self, line: Str, raw_line: [u8], file_line: Int) {
     "beats" => @beats = words.beats()
     "tempo" => @tempo = read_tempo(edit words)
     "number" => @read_number(edit words, file_line)
-    "movement" => @read_movement(edit words, raw_line, file_line)
+    "movement" => @read_movement(edit words, file_line)
     "pause" => @read_pause(edit words)
     "new-page" => @read_new_page()
     "measure" => @read_measure(edit words, file_line)
@@ -165,28 +166,13 @@ fn Draft.read_number(edit self, edit words: Words, file_line: Int) {
   @next_number = NextNumber { value: words.whole("the next measure's number", least: 0), file_line }
 }
 
-fn Draft.read_movement(edit self, edit words: Words, raw_line: [u8], file_line: Int) {
+fn Draft.read_movement(edit self, edit words: Words, file_line: Int) {
   @check_movement_has_measures()
   if @measures.first() is some(first) and first.title is none {
     fail Mistake { message: "the first \"movement\" has to come before the first measure" }
   }
 
-  @heading = Heading { title: read_title(edit words, raw_line), file_line }
-}
-
-fn read_title(edit words: Words, raw_line: [u8]) -> Text {
-  title = words.remainder()
-  if title.is_empty() { fail expected("the movement's title", none) }
-  for word in raw_line.words() {
-    if word == "#" { break }
-    if word.utf8() is none { fail expected("the movement's title in UTF-8", title) }
-  }
-
-  if title.has_controls() {
-    fail expected("the movement's title without control characters", title)
-  }
-
-  title
+  @heading = Heading { title: words.title(), file_line }
 }
 
 // This mistake belongs to the movement's own line, and not to the one where it's found.

@@ -105,6 +105,14 @@ test "a title has to be UTF-8, but the comment after it needn't be" {
   expect read_part(concat([start, "# # ", end])).measures[0].title == "Sc#"
 }
 
+test "a byte order mark isn't counted as a word before a title" {
+  start = concat(["\u{feff}", each("", " "), "movement Sc"])
+  end = concat([[0xe8], "\n", with_music("measure 9 play 4")])
+  expect complaint(start + end)
+    == "1: expected the movement's title in UTF-8, but found \"Sc\u{fffd}\""
+  expect read_part(concat([start, " # ", end])).measures[0].title == "Sc"
+}
+
 test "a movement is numbered from 1, unless a number since the last measure says otherwise" {
   (heading, first) = each(
     ("movement II", 1),

@@ -13,7 +13,9 @@ type Number = Decimal(3)
 
 const number_rule = "below 1000000, with at most 3 decimal places"
 
-pub type Words { pub readonly words: List<Str>, pub readonly taken: Size = 0 }
+// The words of a line, up to any comment. `raw_line` is that line's bytes as they were in the file,
+// before any that aren't UTF-8 were replaced.
+pub type Words { pub readonly words: List<Str>, pub readonly taken: Size = 0, raw_line: [u8] }
   claim @taken <= @words.size
 
 // These are the same words, and `count` more of them have been taken.
@@ -25,10 +27,16 @@ pub spec fn Words.last_taken(self) -> [u8] {
   if 0 < @taken <= @words.size { @words[@taken - 1] } else { [] }
 }
 
-pub fn Words.new(line: Str) -> Words {
+pub fn Words.new(line: Str, raw_line: [u8]) -> Words {
   claim result.words == words_of(line) and result.taken == 0
 
-  if line.words().first() != "movement" { return Words { words: line.cut('#').0.words().list() } }
+  Words { words: words_before_comment(line), raw_line }
+}
+
+fn words_before_comment(line: Str) -> List<Str> {
+  claim result == words_of(line)
+
+  if line.words().first() != "movement" { return line.cut('#').0.words().list() }
 
   // A title may have a "#" in it, as in "C# minor".
   var words = List<Str>()
@@ -39,7 +47,7 @@ pub fn Words.new(line: Str) -> Words {
     words.push(word)
   }
 
-  Words { words }
+  words
 }
 
 pub fn Words.next(edit self) -> Text? {
@@ -120,10 +128,26 @@ pub fn Words.beats(edit self) -> Fraction {
 }
 
 // Takes all the words that are left, joined by single spaces.
-pub fn Words.remainder(edit self) -> Text {
-  text = @words[@taken..].join(" ")
+pub fn Words.title(edit self) -> Text {
+  title = @words[@taken..].join(" ")
   @taken = @words.size
-  text
+  if title.is_empty() { fail expected("the movement's title", none) }
+  if not @were_utf8() { fail expected("the movement's title in UTF-8", title) }
+  if title.has_controls() {
+    fail expected("the movement's title without control characters", title)
+  }
+
+  title
+}
+
+// Replacing bytes never joins or splits a word, so the raw line has as many before its comment.
+fn Words.were_utf8(self) -> Bool {
+  for index, word in @raw_line.words() {
+    if index == @words.size { break }
+    if word.utf8() is none { return false }
+  }
+
+  true
 }
 
 fn parse_thousandths(word: Str) -> Thousandths? { Thousandths.of((try Number.read(word)).units) }
@@ -153,7 +177,8 @@ test "beats are a decimal or a fraction, and never nothing" {
 }
 
 test "words end at a comment" {
-  var words = Words("\tturn  2.5# seconds")
+  line = "\tturn  2.5# seconds"
+  var words = Words(line, line)
   words.keyword("turn")
   expect words.number("seconds") == 2500
   words.finish()
