@@ -128,8 +128,12 @@ fn check_is_one_line(line: Str) {
 }
 
 fn set_once<T>(edit setting: T?, keyword: Str, take value: T) {
-  if setting is not none { fail Mistake { message: "\"{keyword}\" is given twice" } }
+  if setting is not none { fail given_twice(keyword) }
   setting = some(value)
+}
+
+fn given_twice(keyword: Str, scope: Str = "") -> Mistake {
+  Mistake { message: "\"{keyword}\" is given twice{scope}" }
 }
 
 fn read_page_size(edit words: Words) -> (Length, Length) {
@@ -157,12 +161,10 @@ fn read_title_lines(edit words: Words) -> TitleLines {
 fn read_tempo(edit words: Words) -> Tempo { words.positive("a tempo in beats per minute") }
 
 fn Draft.read_number(edit self, edit words: Words, file_line: Int) {
+  // The prover could work this out, but then the proof of `read_line` takes about a minute.
   claim @score() == (old self).score()
 
-  if @next_number is not none {
-    fail Mistake { message: "\"number\" is given twice for one measure" }
-  }
-
+  if @next_number is not none { fail given_twice("number", " for one measure") }
   @next_number = NextNumber { value: words.whole("the next measure's number", least: 0), file_line }
 }
 
@@ -195,14 +197,14 @@ fn Draft.read_pause(edit self, edit words: Words) {
     fail Mistake { message: "the first movement can't have a \"pause\"" }
   }
 
-  if heading.has_pause { fail Mistake { message: "\"pause\" is given twice" } }
+  if heading.has_pause { fail given_twice("pause") }
   heading.has_pause = true
   @measures[@measures.size - 1].spans.push(timing.pause(words.number("a pause in seconds")))
 }
 
 fn Draft.read_new_page(edit self) {
   edit heading = @heading else fail outside_heading("new-page")
-  if heading.needs_new_page { fail Mistake { message: "\"new-page\" is given twice" } }
+  if heading.needs_new_page { fail given_twice("new-page") }
   heading.needs_new_page = true
 }
 
