@@ -46,6 +46,19 @@ data WrittenMeasure {
   needs_new_page: Bool,
 }
 
+// The settings, once it's known that none is missing.
+data Settings {
+  page_width: Length,
+  page_height: Length,
+  line_height: Length,
+  stretch: Stretch,
+  squeeze: Squeeze,
+  turn_time: Int,
+  count_rest: CountRest,
+  first_side: Side,
+  title_lines: TitleLines,
+}
+
 pub fn read_part(file: [u8]) -> Part {
   claim if succeeds { score_in(file).describes(result) }
   claim if succeeds { keeps_every_number(file, result) }
@@ -66,15 +79,7 @@ pub fn read_part(file: [u8]) -> Part {
     }
   }
 
-  draft.check_movement_has_measures()
-  part = draft.finish() catch mistake { fail BadFile { line: none, message: mistake.message } }
-
-  // This comes last, since it's only reported if the file has no other mistake.
-  if draft.next_number is some(unused) {
-    fail BadFile { line: unused.file_line, message: "this \"number\" has no measure after it" }
-  }
-
-  part
+  draft.build_part(draft.check_whole_file())
 }
 
 fn Draft.read_line(edit self, line: Str, raw_line: [u8], file_line: Int) {
@@ -280,25 +285,64 @@ fn Draft.tempo_in_force(self) -> Tempo {
   @tempo else fail Mistake { message: "\"tempo\" has to come before the first beat" }
 }
 
-fn Draft.finish(self) -> Part {
-  claim if succeeds { @score().describes(result) }
-  claim if succeeds {
-    every index, written in @measures { result.measures.get(index)?.label == written.label }
-  }
-
-  (page_width, page_height) = @page else fail missing("page 180 x 250")
-  line_height = @line_height else fail missing("line-height 25")
-  stretch = @stretch else fail missing("stretch 30%")
-  squeeze = @squeeze else fail missing("squeeze 10%")
-  turn_time = @turn_time else fail missing("turn 3")
-  title_lines = @title_lines else 1
-  has_movements = @measures.any(measure => measure.title is not none)
-  if has_movements and (title_lines + 1) * line_height > page_height {
-    fail no_room_for_title(page_height / line_height, title_lines)
-  }
-
-  if line_height > page_height { fail Mistake { message: "a line is taller than the page" } }
+// Looks for the mistakes that only show at the end of the file, in the order that they're reported.
+fn Draft.check_whole_file(self) -> Settings {
+  @check_movement_has_measures()
+  settings = @settings()
+  settings.check_page_height(has_titles: @measures.any(measure => measure.title is not none))
   if @measures.is_empty() { fail missing("measure 30 play 4") }
+  if @next_number is some(unused) {
+    fail BadFile { line: unused.file_line, message: "this \"number\" has no measure after it" }
+  }
+
+  settings
+}
+
+fn Draft.settings(self) -> Settings {
+  (page_width, page_height) = @page else fail missing("page 180 x 250")
+  Settings {
+    page_width,
+    page_height,
+    line_height: @line_height else fail missing("line-height 25"),
+    stretch: @stretch else fail missing("stretch 30%"),
+    squeeze: @squeeze else fail missing("squeeze 10%"),
+    turn_time: @turn_time else fail missing("turn 3"),
+    count_rest: @count_rest else :both,
+    first_side: @first_side else :right,
+    title_lines: @title_lines else 1,
+  }
+}
+
+fn missing(example: Str) -> BadFile {
+  BadFile { line: none, message: "the file needs a line such as \"{example}\"" }
+}
+
+// If there are titles, the message names "title-lines" even when the line alone is too tall, since
+// a page that's only made tall enough for the line may still be refused.
+fn Settings.check_page_height(self, has_titles: Bool) {
+  room = @page_height / @line_height
+  needed = if has_titles { @title_lines + 1 } else { 1 }
+  if room >= needed { return }
+
+  shortage = if room == 0 {
+    "a line is taller than the page"
+  } else {
+    "a page holds {room.with_noun("line", "lines")}"
+  }
+
+  message = if has_titles {
+    "a title and one line don't fit: \"title-lines\" is {@title_lines}, and {shortage}"
+  } else {
+    shortage
+  }
+
+  fail BadFile { line: none, message }
+}
+
+fn Draft.build_part(self, settings: Settings) -> Part {
+  proved require @has_settings(settings) and @makes_a_part(settings)
+  claim @score().describes(result)
+  claim every index, written in @measures { result.measures.get(index)?.label == written.label }
 
   rests = timing.rests_after(@measures.map(measure => measure.spans))
   var measures = List<Measure>()
@@ -308,31 +352,15 @@ fn Draft.finish(self) -> Part {
   }
 
   Part {
-    page_width,
-    page_height,
-    line_height,
-    stretch,
-    squeeze,
-    turn_time,
-    count_rest: @count_rest else :both,
-    first_side: @first_side else :right,
-    title_lines,
+    page_width: settings.page_width,
+    page_height: settings.page_height,
+    line_height: settings.line_height,
+    stretch: settings.stretch,
+    squeeze: settings.squeeze,
+    turn_time: settings.turn_time,
+    count_rest: settings.count_rest,
+    first_side: settings.first_side,
+    title_lines: settings.title_lines,
     measures,
-  }
-}
-
-fn missing(example: Str) -> Mistake {
-  Mistake { message: "the file needs a line such as \"{example}\"" }
-}
-
-fn no_room_for_title(lines_per_page: Int, title_lines: TitleLines) -> Mistake {
-  room = if lines_per_page == 0 {
-    "a line is taller than the page"
-  } else {
-    "a page holds {lines_per_page.with_noun("line", "lines")}"
-  }
-
-  Mistake {
-    message: "a title and one line don't fit: \"title-lines\" is {title_lines}, and {room}",
   }
 }

@@ -27,6 +27,28 @@ spec fn Draft.score(self) -> Score {
   }
 }
 
+spec fn Draft.has_settings(self, settings: Settings) -> Bool {
+  score = @score()
+  settings.page_width == score.page_width
+    and settings.page_height == score.page_height
+    and settings.line_height == score.line_height
+    and settings.stretch == score.stretch
+    and settings.squeeze == score.squeeze
+    and settings.turn_time == score.turn_time
+    and settings.count_rest == score.count_rest
+    and settings.first_side == score.first_side
+    and settings.title_lines == score.title_lines
+}
+
+// The checks of the whole file leave nothing for Part's `where` to refuse.
+spec fn Draft.makes_a_part(self, settings: Settings) -> Bool {
+  Settings { page_height, line_height, title_lines, .. } = settings
+  line_height <= page_height
+    and @measures.size > 0
+    and ((title_lines + 1) * line_height <= page_height
+      or every measure in @measures { measure.title is none })
+}
+
 // The number of the measure at `index`, which may be the one that a `number` is waiting for.
 spec fn Draft.number_at(self, index: Int) -> Int? {
   if index == @measures.size { return (try @next_number).value }
