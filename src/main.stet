@@ -2,15 +2,16 @@
 import cli
 import io
 import ./layout
-import ./notation {
-  begins_new_pages, keeps_movements_apart, layout_has_new_pages, layout_rests_before_turns,
-  score_in, turns_only_after_silence, turns_only_in_silence,
-}
+import ./notation { score_in }
 import ./obstacle
 import ./obstacle_rules { is_in_the_way }
 import ./reader
 import ./report
 import ./rules { has_layout }
+import ./score_rules {
+  begins_new_pages, keeps_movements_apart, layout_has_new_pages, layout_rests_before_turns,
+  turns_only_after_silence, turns_only_in_silence,
+}
 
 const program = "pageturn"
 
