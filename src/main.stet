@@ -43,41 +43,24 @@ fn refuse(reason: Str) -> u8 {
 }
 
 fn main() -> u8 {
-  // The plan is the search's answer for the part that was read, and each of its turns is in a
-  // silence that the text itself makes long enough.
+  // The plan is the search's answer.
   claim before report.describe_layout(part, found) {
     any layout.most_even(searched) returned answer { searched == part and answer == found }
   }
 
-  claim before report.describe_layout(part, found) {
-    any reader.read_part(text) returned written {
-      written == part and turns_only_in_silence(score_in(text), found.lines)
-    }
-  }
-
-  // If the text says "count-rest before", that much of the silence comes before each turn.
+  // It's for the part that was read, and keeps each of these rules as the text itself gives them.
   claim before report.describe_layout(part, found) {
     any reader.read_part(text) returned written {
       score = score_in(text)
       written == part
+        and turns_only_in_silence(score, found.lines)
         and (score.count_rest == :both or turns_only_after_silence(score, found.lines))
+        and keeps_movements_apart(score, found.lines)
+        and begins_new_pages(score, found.lines)
     }
   }
 
-  // No line holds measures of two of the text's movements.
-  claim before report.describe_layout(part, found) {
-    any reader.read_part(text) returned written {
-      written == part and keeps_movements_apart(score_in(text), found.lines)
-    }
-  }
-
-  // Each movement that the text marks "new-page" is the first thing on its page.
-  claim before report.describe_layout(part, found) {
-    any reader.read_part(text) returned written {
-      written == part and begins_new_pages(score_in(text), found.lines)
-    }
-  }
-
+  // A refusal is for the part that was read, which has no layout, and shows what's in the way.
   claim before report.describe_obstacle(part, cause) {
     any reader.read_part(_) returned written {
       written == part and not has_layout(part) and is_in_the_way(part, cause)
