@@ -34,9 +34,12 @@ pub spec fn beats_of(word: [u8]) -> Ratio {
   }
 }
 
-// What the file has said so far. `beats` and `tempo` are the ones in force. `titles` has an item
-// for each measure, which is the title of any movement that it begins. So has `new_pages`, which
-// says whether that movement is marked "new-page".
+// A measure or a multirest. It has the title of any movement that it begins, and says whether that
+// movement is marked "new-page".
+pub spec data ScoreMeasure { width: Int, sounds: List<Sound>, title: List<u8>?, new_page: Bool }
+
+// What the file has said so far. `beats` and `tempo` are the ones in force, and `next_title` and
+// `next_new_page` are waiting for a measure.
 pub spec data Score {
   page_width: Int = 0,
   page_height: Int = 0,
@@ -50,12 +53,12 @@ pub spec data Score {
   beats: Ratio = Ratio { numerator: 0, denominator: 1 },
   tempo: Int = 0,
   next_title: List<u8>? = none,
-  titles: List<List<u8>?> = [],
   next_new_page: Bool = false,
-  new_pages: List<Bool> = [],
-  widths: List<Int> = [],
-  measures: List<List<Sound>> = [],
+  measures: List<ScoreMeasure> = [],
 }
+
+// The sounds of each measure.
+pub spec fn Score.music(self) -> List<List<Sound>> { @measures.map(measure => measure.sounds) }
 
 pub spec fn word_at(words: [List<u8>], index: Int) -> [u8] { words.get(index) else [] }
 
@@ -83,30 +86,21 @@ pub spec fn sounds_of(words: [List<u8>], end: Int, opening_tempo: Int) -> List<S
   earlier + [Sound { beats, tempo, is_rest: keyword == "rest" }]
 }
 
+// Adds a measure, which takes any heading that's waiting.
+pub spec fn Score.with_sounds(self, width: Int, sounds: List<Sound>) -> Score {
+  measure = ScoreMeasure { width, sounds, title: @next_title, new_page: @next_new_page }
+  Score { ..self, next_title: none, next_new_page: false, measures: @measures + [measure] }
+}
+
 pub spec fn Score.with_measure(self, words: [List<u8>]) -> Score {
-  Score {
-    ..self,
-    tempo: tempo_at(words, words.size, @tempo),
-    next_title: none,
-    titles: @titles + [@next_title],
-    next_new_page: false,
-    new_pages: @new_pages + [@next_new_page],
-    widths: @widths + [thousandths_of(word_at(words, 1))],
-    measures: @measures + [sounds_of(words, words.size, @tempo)],
-  }
+  added = @with_sounds(thousandths_of(word_at(words, 1)), sounds_of(words, words.size, @tempo))
+  Score { ..added, tempo: tempo_at(words, words.size, @tempo) }
 }
 
 pub spec fn Score.with_multirest(self, words: [List<u8>]) -> Score {
   count = Ratio { numerator: whole_of(word_at(words, 3)), denominator: 1 }
-  Score {
-    ..self,
-    next_title: none,
-    titles: @titles + [@next_title],
-    next_new_page: false,
-    new_pages: @new_pages + [@next_new_page],
-    widths: @widths + [thousandths_of(word_at(words, 1))],
-    measures: @measures + [[Sound { beats: @beats.times(count), tempo: @tempo, is_rest: true }]],
-  }
+  rest = Sound { beats: @beats.times(count), tempo: @tempo, is_rest: true }
+  @with_sounds(thousandths_of(word_at(words, 1)), [rest])
 }
 
 // A rest that lasts just so many milliseconds.
@@ -124,7 +118,8 @@ pub spec fn pause_of(milliseconds: Int) -> Sound {
 // A pause is a rest at the very end of the measure before it.
 pub spec fn Score.with_pause(self, milliseconds: Int) -> Score {
   last = @measures.last() else return self
-  Score { ..self, measures: @measures[..@measures.size - 1] + [last + [pause_of(milliseconds)]] }
+  paused = ScoreMeasure { ..last, sounds: last.sounds + [pause_of(milliseconds)] }
+  Score { ..self, measures: @measures[..@measures.size - 1] + [paused] }
 }
 
 pub spec fn Score.with_line(self, words: [List<u8>]) -> Score {
@@ -173,7 +168,7 @@ pub spec fn score_in(file: [u8]) -> Score {
 pub spec fn number_given(lines: [List<u8>], index: Int) -> (Int, Int)? {
   words = words_of(try lines.get(index))
   if word_at(words, 0) != "number" { return none }
-  (score_of(lines, index).widths.size, whole_of(word_at(words, 1)))
+  (score_of(lines, index).measures.size, whole_of(word_at(words, 1)))
 }
 
 // Every "number" in the file has a measure after it, and is that measure's number.
@@ -201,14 +196,12 @@ pub spec fn Score.describes(self, part: Part) -> Bool {
     and part.count_rest == @count_rest
     and part.first_side == @first_side
     and part.title_lines == @title_lines
-    and part.measures.size == @widths.size
-    and part.measures.size == @titles.size
-    and part.measures.size == @new_pages.size
+    and part.measures.size == @measures.size
     and every index, measure in part.measures {
-      measure.width == @widths[index]
-        and bytes_of(measure.title) == @titles[index]
-        and measure.needs_new_page == @new_pages[index]
-        and silence_at(@measures, index + 1).rounds_down_to(measure.rest.whole)
-        and silence_before(@measures, index + 1).rounds_down_to(measure.rest.before)
+      measure.width == @measures[index].width
+        and bytes_of(measure.title) == @measures[index].title
+        and measure.needs_new_page == @measures[index].new_page
+        and silence_at(@music(), index + 1).rounds_down_to(measure.rest.whole)
+        and silence_before(@music(), index + 1).rounds_down_to(measure.rest.before)
     }
 }

@@ -4,8 +4,8 @@ part proofs/reader
 import unicode
 import ./fraction { Fraction }
 import ./notation {
-  Score, bytes_of, keeps_every_number, number_given, score_in, score_of, sounds_of, tempo_at,
-  thousandths_of, whole_of, word_at, words_of,
+  Score, ScoreMeasure, bytes_of, keeps_every_number, number_given, score_in, score_of, sounds_of,
+  tempo_at, thousandths_of, whole_of, word_at, words_of,
 }
 import ./part { CountRest, Label, Length, Measure, Part, Side, Squeeze, Stretch, TitleLines }
 import ./ratio { Ratio }

@@ -10,16 +10,16 @@ import ./silence { silence_at, silence_before }
 // No measure begins a movement unless it's the first on its line.
 pub spec fn keeps_movements_apart(score: Score, lines: [Line]) -> Bool {
   every line in lines {
-    every index, title in score.titles {
-      if line.place.barline < index < line.run.end { title is none }
+    every index, measure in score.measures {
+      if line.place.barline < index < line.run.end { measure.title is none }
     }
   }
 }
 
 // Each movement that's marked "new-page" is the first thing on its page.
 pub spec fn begins_new_pages(score: Score, lines: [Line]) -> Bool {
-  every index, is_marked in score.new_pages {
-    if is_marked { opens_page(lines, index) }
+  every index, measure in score.measures {
+    if measure.new_page { opens_page(lines, index) }
   }
 }
 
@@ -27,7 +27,7 @@ pub spec fn begins_new_pages(score: Score, lines: [Line]) -> Bool {
 pub spec fn turns_only_in_silence(score: Score, lines: [Line]) -> Bool {
   every i in 1..lines.size {
     if lines[i - 1].place.side == :right and lines[i].place.row == 0 {
-      silence_at(score.measures, lines[i].place.barline).is_at_least(score.turn_time)
+      silence_at(score.music(), lines[i].place.barline).is_at_least(score.turn_time)
     }
   }
 }
@@ -36,7 +36,7 @@ pub spec fn turns_only_in_silence(score: Score, lines: [Line]) -> Bool {
 pub spec fn turns_only_after_silence(score: Score, lines: [Line]) -> Bool {
   every i in 1..lines.size {
     if lines[i - 1].place.side == :right and lines[i].place.row == 0 {
-      silence_before(score.measures, lines[i].place.barline).is_at_least(score.turn_time)
+      silence_before(score.music(), lines[i].place.barline).is_at_least(score.turn_time)
     }
   }
 }
@@ -46,8 +46,8 @@ pub spec fn turns_only_after_silence(score: Score, lines: [Line]) -> Bool {
 pub proof fn rounding_decides_no_turn(score: Score, part: Part, barline: Int) {
   require score.describes(part), 1 <= barline <= part.measures.size
   claim has_time_to_turn(part, barline) == match score.count_rest {
-    :before => silence_before(score.measures, barline).is_at_least(score.turn_time)
-    :both => silence_at(score.measures, barline).is_at_least(score.turn_time)
+    :before => silence_before(score.music(), barline).is_at_least(score.turn_time)
+    :both => silence_at(score.music(), barline).is_at_least(score.turn_time)
   }
 }
 
@@ -55,7 +55,7 @@ pub proof fn rounding_decides_no_turn(score: Score, part: Part, barline: Int) {
 pub proof fn rounding_decides_no_remark(score: Score, part: Part, barline: Int) {
   require score.describes(part), 1 <= barline <= part.measures.size
   claim has_rested_before(part, barline)
-    == silence_before(score.measures, barline).is_at_least(score.turn_time)
+    == silence_before(score.music(), barline).is_at_least(score.turn_time)
 }
 
 // A legal layout has all the new pages that the file asks for.
@@ -63,8 +63,8 @@ pub proof fn layout_has_new_pages(score: Score, part: Part, lines: [Line]) {
   require score.describes(part), is_legal(part, lines)
   claim begins_new_pages(score, lines)
 
-  prove every index, is_marked in score.new_pages {
-    if is_marked { opens_page(lines, index) }
+  prove every index, measure in score.measures {
+    if measure.new_page { opens_page(lines, index) }
   } by {
     nothing_precedes_new_page(part, lines, index)
   }

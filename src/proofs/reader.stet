@@ -19,11 +19,17 @@ spec fn Draft.score(self) -> Score {
     },
     tempo: @tempo else 0,
     next_title: bytes_of(@heading?.title),
-    titles: @measures.map(measure => bytes_of(measure.title)),
     next_new_page: @heading is some(heading) and heading.needs_new_page,
-    new_pages: @measures.map(measure => measure.needs_new_page),
-    widths: @measures.map(measure => Int(measure.width)),
-    measures: @measures.map(measure => as_sounds(measure.spans)),
+    measures: @measures.map(measure => measure.in_score()),
+  }
+}
+
+spec fn WrittenMeasure.in_score(self) -> ScoreMeasure {
+  ScoreMeasure {
+    width: @width,
+    sounds: as_sounds(@spans),
+    title: bytes_of(@title),
+    new_page: @needs_new_page,
   }
 }
 
