@@ -23,8 +23,8 @@ These hold with either choice of `count-rest`, and with or without movements or 
 These are the ones that neither SPEC.md nor README.md gives.
 
 ### The part file
-- A line ends with LF or CR LF. Any other line break between two pieces of text, such as a lone CR or
-  U+2028, is a mistake, even in a comment. A comment needn't be UTF-8.
+- A line ends with LF or CR LF. Any other line break between two pieces of text, such as a lone CR
+  or U+2028, is a mistake, even in a comment. A comment needn't be UTF-8.
 - A decimal may also be written as `.5`, `+4` or `4e0`.
 - A `tempo` or `beats` that no measure uses is accepted.
 - A `number` for a movement's first measure may be on either side of the `movement` line. A `number`
@@ -37,7 +37,8 @@ These are the ones that neither SPEC.md nor README.md gives.
 
 ### Rests
 - `turn 0` allows a turn at any barline.
-- The rest before a turn may have begun on any earlier page, and is 0 s if the page ends with a note.
+- The rest before a turn may have begun on any earlier page, and is 0 s if the page ends with a
+  note.
 - A rest at the very start or end of the part counts only for its written length.
 - A gradual change of tempo has to be written as steps, and a fermata adds no time.
 
@@ -59,8 +60,8 @@ These are the ones that neither SPEC.md nor README.md gives.
 - Only the first mistake in a file is reported, at its own line. A movement with no measures is only
   found at the next `movement` or the end of the file, so a mistake on a line between those comes
   first. A `number` after the last measure is reported only if the file has no other mistake.
-- A missing setting, or a line that's taller than the page, is a mistake in the whole file and has no
-  line number. In a part with movements, so is a page that can't hold a title and one line. That
+- A missing setting, or a line that's taller than the page, is a mistake in the whole file and has
+  no line number. In a part with movements, so is a page that can't hold a title and one line. That
   message names `title-lines`, even if the line alone is too tall.
 - A `count-rest` with no value, or with any but `before` or `both`, gets a message that names those
   two.

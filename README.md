@@ -1,37 +1,57 @@
 # pageturn
 
-Chooses line and page breaks for an orchestral part. It turns a page only where the player has a
-long enough rest, and among the layouts that allow this it picks the most evenly spaced. If there's
-none, it points to the passage in the way.
+pageturn is a command for whoever prepares an orchestral part, the sheet music for one instrument.
+It chooses which measures go on each line, and which lines go on each page, so that the player only
+turns a page during a long enough rest. Among the layouts that allow this, it picks the most evenly
+spaced. If there's none, it points to the passage in the way.
 
-Build it with `stet build`, which writes tmp/main. Then give it a part file, or `-` for standard input:
+## A first plan
 
-    $ tmp/main examples/horn.part
-    Page 1 (right), 3 of 3 lines
-      measures 0-4   stretched 3.7%
-      measures 5-8   stretched 4.9%
-      measures 9-12  stretched 3.7%
-      TURN after measure 12, in a rest of 4 s (only 2.5 s before the turn)
+You describe the part in a text file, which gives the page's size, and then each measure's width in
+millimeters and the beats that are played or rested. This one is examples/flute.part:
 
-    Page 2 (left), 3 of 3 lines
-      measures 13-16  stretched 6.3%
-      measures 17-27  squeezed 6.6%
-      measures 28-31  stretched 3.7%
+    # A page holds two lines, and the player needs three seconds to turn it.
+    page 170 x 50
+    line-height 25
+    stretch 25%
+    squeeze 10%
+    turn 3
 
-    Page 3 (right), 1 of 3 lines
-      measures 32-34  natural width
+    beats 4
+    tempo 60
+    measure 80 play 4
+    measure 84 play 4
+    measure 90 play 4
+    measure 85 play 1 rest 3
+    measure 75 rest 1 play 3
+    measure 60 play 4
 
-    3 pages, 1 turn, unevenness 416
+Run `stet build`, which writes the program to tmp/main, and then give it the file:
 
-A player who needs five seconds is out of luck:
+    $ tmp/main examples/flute.part
+    Page 1 (right), 2 of 2 lines
+      measures 1-2  stretched 3.7%
+      measures 3-4  squeezed 2.9%
+      TURN after measure 4, in a rest of 4 s
 
-    $ sed 's/^turn 4/turn 5/' examples/horn.part | tmp/main -
-    pageturn: no layout exists: there's nowhere to turn in measures 0-13 (lines 11-25 of the file)
-      No turn can be reached from the start, and the pages are full after measure 12.
-      A turn needs 5 s. Where a right-hand page can end, the longest rest is 4 s, after measure 12.
+    Page 2 (left), 1 of 2 lines
+      measures 5-6  natural width
 
-It exits with 0 for a plan, 1 if there's no layout, 2 for a mistake in the file or the command, and
-3 if the plan couldn't be written. A closed pipe, as with `| head`, ends it quietly with 141.
+    2 pages, 1 turn, unevenness 61
+
+The turn has three beats of rest before it and one after it, which take four seconds at this tempo.
+A player who needs five is out of luck. Here `-` makes the program read standard input:
+
+    $ sed 's/^turn 3/turn 5/' examples/flute.part | tmp/main -
+    pageturn: no layout exists: there's nowhere to turn in measures 1-5 (lines 10-14 of the file)
+      No turn can be reached from the start, and the pages are full after measure 4.
+      A turn needs 5 s. Where a right-hand page can end, the longest rest is 4 s, after measure 4.
+
+examples/horn.part is a longer part, with a pickup, a multi-measure rest and changes of tempo.
+
+The program exits with 0 for a plan, 1 if there's no layout, 2 for a mistake in the file or the
+command, and 3 if the plan couldn't be written. A closed pipe, as with `| head`, ends it quietly
+with 141.
 
 ## The part file
 
@@ -139,6 +159,7 @@ nothing. Later movements may still share the marked one's pages.
 - **Turns.** Only a right-hand page ends with a turn. The rest there is the whole unbroken silence
   that touches the barline, before it and after it, with each beat timed at its own tempo. With
   `count-rest before`, it's only the silence that ends at the barline, in plans and in refusals.
+  Each turn is judged alone, so two turns may share a silence that's shorter than both together.
 - **Remarks.** A player can't see the rest that's on the next page. So where the rest before a turn
   is shorter than they need, the TURN line gives it, as in "(only 2.5 s before the turn)". Print a
   warning at the foot of that page, or rule such turns out with `count-rest before`.
@@ -153,110 +174,108 @@ nothing. Later movements may still share the marked one's pages.
   trouble, try `first-page left`. A movement may begin partway down a page, but its title and first
   line share a page. A title's lines count as lines of that page, for unevenness too.
 - **New pages.** The page before a `new-page` may be short, and adds unevenness like any other, so
-  the earlier music may be spread differently. If it's a right-hand page, the player still needs time
-  to turn it, which a long enough `pause` gives.
+  the earlier music may be spread differently. If it's a right-hand page, the player still needs
+  time to turn it, which a long enough `pause` gives.
 - **Unevenness** is a sum of squares, in mm². Each line adds the square of the width that it gains
   or loses, and each page but the last adds the square of the height of the lines that it lacks. So
   several small adjustments beat one large one.
+- **Ties.** Of two layouts that are equally even, the chosen one has the longer line where they
+  first differ, or else stays on its page there.
 
-## When there's nowhere to turn
+## When there's no layout
 
-The refusal names the passage, the longest rest where a right-hand page can end, and the barline
-where "the pages are full". It also points to these causes:
+The refusal names one passage, which is the first of these that applies:
 
-- If that barline begins a movement that's marked `new-page`, it says `"new-page" ends the page` in
-  place of "the pages are full", whether or not the page has room left.
-- If a page could be turned anywhere after the passage's start, with every rule kept up to there, but
-  the remaining music makes no lines, it names the latest such barline: `There's time to turn after
-  measure 10, but the music after it can't be broken into lines.` The refusal's other lines don't
-  count that as a place where a page can end.
+1. The first measure that's too wide for any line.
+2. Measures that make no line. They begin at the furthest barline that lines can reach, and are in
+   one movement. Together they're too wide for a line, and without the last they're too narrow.
+3. A passage with nowhere to turn. It runs from the latest turn that can be reached, or the start,
+   to just past the furthest barline where a right-hand page can end. A page can end only where the
+   remaining music can still be broken into lines.
+
+If there's nowhere to turn, the refusal says that "the pages are full" at that furthest barline, and
+gives the passage's longest rest where a right-hand page can end. If other barlines inside the
+passage have enough rest for a turn, it calls the last of them "long enough". It also points to
+these causes:
+
+- If the furthest barline begins a movement that's marked `new-page`, it says `"new-page" ends the
+  page` in place of "the pages are full", whether or not the page has room left.
+- If a page could be turned anywhere after the passage's start, with every rule kept up to there,
+  but the remaining music makes no lines, it names the latest such barline:
+  `There's time to turn after measure 10, but the music after it can't be broken into lines.` The
+  refusal's other lines don't count that as a place where a page can end.
 - If the part would have a layout with all its `new-page` lines removed, wherever they are, it adds
   `Without "new-page", there would be a layout.`
 
-## What's proved, and what's tested
-
-The proofs cover what the file says, and the layout or passage that's chosen. That the printed plan
-or refusal shows that choice correctly is only tested, except as "The remarks" and "The causes"
-say below.
-
-**Reading and timing.** For any file that's accepted, it's proved that:
-
-- The planner gets the settings and the measures' widths that the text gives, and each movement's
-  whole title, up to its comment, and any `new-page` with its first measure.
-- Every `number` has a measure or a multirest after it, and the next of those begins with that number.
-- The planner gets the whole unbroken silence that the text describes at each barline, and the part
-  of it that comes before the barline. Each has every beat at the tempo in force and any pause at
-  its given length, and is worked out exactly and then rounded down to a millisecond. That rounding
-  never decides whether a turn is allowed, or whether it gets a remark.
-
-**The layout.** With either choice of `count-rest`, and with or without movements or `new-page`,
-it's proved of the chosen layout that:
-
-- Every measure is on exactly one line, in order. No line passes the limits on stretching and
-  squeezing, and no page is blank or holds more lines than fit.
-- No line holds measures of two movements. Each page is tall enough for its lines together with the
-  titles of all the movements that begin on it.
-- Each movement that the text marks `new-page` is the first thing on its page.
-- Every turn is in a silence that the text makes at least as long as the player needs. Each turn is
-  judged alone, so two turns may share a silence that's shorter than both together.
-- With `count-rest before`, the player has already been silent for that long at the end of each page
-  that's turned.
-- Its unevenness is as defined above, and no layout that keeps those rules has less.
-- If another layout is just as even, then where the two first differ, the chosen one has the longer
-  line, or else stays on its page.
-
-**The remarks.** Every turn has a TURN line, with a remark just when the rest before the turn is
-shorter than the player needs. It's proved that the right turns get a remark, and that each turn's
-line appears somewhere in the plan. That it's printed just once, under the right page and with the
-right measure and seconds, is only tested.
-
-**No layout.** It's proved that a part is found to have no layout only when none keeps the rules
-above, and that a passage in the way is then always found. It's the first of these that applies:
-
-- The first measure that's too wide for any line.
-- Measures that make no line. They begin at the furthest barline that lines can reach, and are in
-  one movement. Together they're too wide for a line, and without the last they're too narrow.
-- A passage with nowhere to turn. It runs from the latest turn that can be reached, or the start, to
-  just past the furthest barline where a right-hand page can end. (A page can end only where the
-  remaining music can still be broken into lines.) The refusal's "longest rest" is the passage's
-  longest at such a barline. If other barlines inside the passage have enough rest for a turn, the
-  last of them is the one that it calls "long enough".
-
-**The causes.** Where there's nowhere to turn, it's proved that the lines made for the refusal have:
-
-- One that begins "There's time to turn" just when a turn after the passage's start leaves music that
-  makes no lines. The turn that's found is the latest.
-- The one that begins "Without" just when the part would have a layout with no movement marked
-  `new-page`.
-
-Printing those lines in order, naming that turn's measure, and saying that `"new-page" ends the page`
-are only tested.
-
-The search and finding the passage are proved to end. Neither they nor the wording of the answer
-can crash, unless memory runs out or billions of lines overflow the sum of unevenness.
-
-The terms are defined in src/notation.stet (what a file says), src/silence.stet and src/ratio.stet
-(how long a rest is), src/rules.stet (layouts) and src/obstacle_rules.stet (the passage). The proofs
-rely on the claims of Stet's libraries, and take a decimal's value from its `Decimal.read`.
-
-**Checked on every call.** The library's greatest common divisor isn't proved, so each use checks
-that it divides both numbers. The program would stop there, and not time a rest wrongly.
-
-**Only tested:**
-
-- That a good file is accepted, and that a mistake is refused with its line. That includes beats that
-  don't add up, and a stray line break, either of which could make a rest look longer than it is.
-  It also includes a `pause` or a `new-page` that's misplaced or repeated, a bad title, a
-  `number` that's repeated, and a `movement` that has no measures or comes too late. The tests make
-  random files, and then put slips on every line of them.
-- The numbers of the measures that have no `number`, and every measure's line in the file.
-- The printed pages, lines, titles and figures, and the exit codes. For random files, the whole plan
-  is compared with a model that times the rests separately and tries every layout, and the whole
-  refusal is compared with the passage that was found.
-- Getting the text from the file, and that reading and timing it don't crash.
+## Very large parts
 
 Time and memory grow with the number of measures times the lines on a page. With 12 lines to a page,
 100,000 measures take about 0.2 s and 150 MB, but 4,000 measures on one endless page take 0.9 GB.
-Titles' lines count too: on such a page, 1,000 measures with four titles of 999,999 lines take
-0.2 GB, and 300 measures with one each take 1 GB. Time also grows with the measures that fit on a
-line.
+Titles' lines count too: on such a page, 1,000 measures with four titles of 999,999 lines take 0.2
+GB, and 300 measures with one each take 1 GB. Time also grows with the measures that can fit on a
+line, so a huge part is slow if it has almost no limits on stretching and squeezing.
+
+## What's proved, and what's tested
+
+The proofs cover what the file says, and which layout or passage is chosen. Most of the words and
+figures that are then printed are only tested.
+
+### Proved
+
+These hold for every file that's accepted, whatever its settings and movements.
+
+- **The file is read as it's written.** The planner gets the file's settings, the measures' widths,
+  each whole title and each `new-page`. Every `number` numbers the measure that follows it.
+- **Rests are timed exactly,** with each beat at the tempo in force and each pause at its given
+  length. Rounding never decides whether a turn is allowed, or whether it gets a remark.
+- **No turn is hurried.** Each is in a silence that's as long as the player needs. With
+  `count-rest before`, that much of the silence comes before the turn. Each turn's line appears in
+  the plan, with a remark just when too little of its rest comes before it.
+- **The music fits.** Every measure is on exactly one line, in order. No line passes the limits on
+  stretching and squeezing, or holds measures of two movements. No page is blank, and each has room
+  for its lines and titles. A movement that's marked `new-page` is the first thing on its page.
+- **The layout is the best one.** No layout that keeps those rules is more even. Its unevenness, and
+  the choice between equals, are as "How it chooses" says.
+- **A refusal is right.** A part is refused only if no layout keeps those rules. The passage, and
+  the rests and the turn that are picked out for it, are as "When there's no layout" says. The lines
+  that begin "There's time to turn" and "Without" are made just when they apply.
+- **Planning finishes.** The searches for the layout and for the passage always end. Neither they
+  nor the wording of the answer can crash, unless memory runs out or billions of lines overflow the
+  sum of unevenness.
+
+The proofs rely on the claims of Stet's libraries, and take a decimal's value from its
+`Decimal.read`. The library's greatest common divisor isn't proved, so its answer is checked on
+every call. The program would stop there, and not time a rest wrongly.
+
+### Only tested
+
+- **Accepting and refusing files.** It's only tested that a good file is accepted, and that a
+  mistake is reported with its line. That includes beats that don't add up and stray line breaks,
+  either of which could make a rest look longer than it is. The tests make random files, and put
+  slips on every line of them.
+- **Numbering.** The numbers of the measures that have no `number` are only tested, and so is each
+  measure's line in the file.
+- **What's printed.** The pages, lines, titles, measure numbers and figures of a plan are only
+  tested, and so is that each turn is printed just once, under the right page. The same goes for a
+  refusal's words, figures and order of lines, including `"new-page" ends the page`. For random
+  files, the whole plan is compared with a model that times the rests separately and tries every
+  layout, and the whole refusal is compared with the passage that was found.
+- **Running the command.** Getting the text from the file and the exit codes are only tested, and so
+  is that reading and timing don't crash.
+
+## Working on the code
+
+Run `stet test --scripts` for the tests, and `stet prove` for the proofs. These are in src/:
+
+| Files | What they hold |
+|-|-|
+| main, reader, words, timing, fraction | The command, and reading and timing a part file |
+| part, layout, slots, obstacle, report | The searches for a layout or a passage, and the words for them |
+| notation, silence, ratio | What a file says and how long a rest is, for the claims |
+| rules, score_rules, obstacle_rules | What makes a layout or a passage right, for the claims |
+| proofs/ | The lemmas behind the claims |
+| cases/ | Worked examples of plans, refusals and mistakes |
+| samples, sample_files, models/ | The tests' parts and files, and their slow models |
+
+The scripts in test/ run the built program, mostly on very large parts. NOTES.md has the rules that
+must always hold, and the finer ones that this page leaves out.

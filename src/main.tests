@@ -37,9 +37,27 @@ test "prints the plan for a file, or for standard input" with scenarios {
   })
 }
 
+const readme: [u8] = embed "../README.md"
+const flute_example: [u8] = embed "../examples/flute.part"
+
+// The README shows a file, or what's printed, as an indented block.
+fn is_in_readme(text: Str) -> Bool {
+  block = text.lines().map(line => if line.is_empty() { "" } else { "    {line}" }).join("\n")
+  not text.is_empty() and readme.contains("\n{block}\n\n")
+}
+
+test "the README's first example runs as it's shown" with scenarios {
+  input = flute_example.utf8_lossy()
+  expect is_in_readme(input)
+  with_tool(() => {
+    expect is_in_readme(run_command("-", input: input).stdout)
+    expect is_in_readme(run_command("-", input: input.replace("turn 3", "turn 5")).stderr)
+  })
+}
+
 const horn_example: [u8] = embed "../examples/horn.part"
 
-test "the README's example turns where the orchestra slows down" with scenarios {
+test "the horn's example turns where the orchestra slows down" with scenarios {
   with_tool(() => {
     plan = run_command("-", input: horn_example.utf8_lossy()).stdout
     expect plan.contains("  TURN after measure 12, in a rest of 4 s (only 2.5 s before the turn)\n")
