@@ -211,8 +211,8 @@ these causes:
 
 Time and memory grow with the number of measures times the lines on a page. With 12 lines to a page,
 100,000 measures take about 0.2 s and 150 MB, but 4,000 measures on one endless page take 0.9 GB.
-Titles' lines count too: on such a page, 1,000 measures with four titles of 999,999 lines take 0.2
-GB, and 300 measures with one each take 1 GB. Time also grows with the measures that can fit on a
+Titles' lines count too: on such a page, 1,000 measures with four titles of 999,999 lines take
+0.2 GB, and 300 measures with one each take 1 GB. Time also grows with the measures that fit on a
 line, so a huge part is slow if it has almost no limits on stretching and squeezing.
 
 ## What's proved, and what's tested

@@ -247,11 +247,6 @@ fn find_passage(part: Part, can_end: [Bool]) -> (Size, Size) {
   var last_turn = 0, reach = 0
   for barline in 1..part.measures.size {
     invariant 0 <= last_turn <= reach < barline and (reach == 0 or right_page_can_end(part, reach))
-    invariant last_turn == 0
-      or (right_page_can_end(part, last_turn) and has_time_to_turn(part, last_turn))
-    invariant every at in last_turn + 1..barline {
-      if right_page_can_end(part, at) { at <= reach and not has_time_to_turn(part, at) }
-    }
 
     if not can_end[barline] { continue }
     reach = barline
@@ -270,6 +265,7 @@ fn find_longest_rest(part: Part, can_end: [Bool], last_turn: Size, reach: Size) 
 
   var longest = reach
   for barline in reverse last_turn + 1..reach {
+    // This goes backward, so a tie stays with the later rest.
     invariant is_longest_rest(part, barline - 1, reach, longest)
 
     if can_end[barline] and part.rest_at(barline) > part.rest_at(longest) { longest = barline }

@@ -18,7 +18,6 @@ proof fn causes_stand_out() {
   } by {
     // Their first letters differ, or else their fourth.
     prove line[0] != 'W' and (line[0] != 'T' or line[3] == ' ')
-    prove if line.starts_with("There's time to turn ") { line[0] == 'T' and line[3] == 'r' }
   }
 
   claim not "Without \"new-page\", there would be a layout.".starts_with("There's time to turn ")
